@@ -1,0 +1,21 @@
+# Notes
+
+## Open questions about the spec
+
+- **What stops a village from taking the coins and switching straight back?** The spec says that a
+  payment is made once, and that it counts toward the village's benefit. Here the village keeps it
+  as a gift, which counts for as long as it keeps the time that it was paid for. If it leaves, it
+  forfeits what's left, and the leader gets nothing back.
+- **Is a market right a payment?** It's treated as one. It comes out of the same purse, once.
+- **Who are a leader's neighbors?** The villages that have a road to a village on the leader's time.
+- **How is the game won?** The spec doesn't say. The leader with the most households on their time
+  when the railway arrives wins.
+
+## Rules that must always hold
+
+1. A village switches only when its own benefit, including payments, strictly improves.
+2. Villages reconsider one at a time until none wants to change, and that always comes to an end.
+3. Every accepted payment is made once and in full from the offering leader's purse.
+4. An offer that's refused costs nothing and changes nothing, and nobody spends what they don't have.
+5. Computer leaders play by the same rules as I do.
+6. The final map and the winner are what the villages really chose.

@@ -1,0 +1,3 @@
+# Whose Noon Is It
+
+A terminal game in which villages bargain over their clocks before the railway comes.

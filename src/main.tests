@@ -1,0 +1,9 @@
+// These tests run the real main on a simulated machine.
+import server/scenarios { run_command }
+
+test "a seed has to be a number" with scenarios {
+  scenarios.run(main, autostart: false, () => {
+    expect run_command("--seed 1").stdout.starts_with("Alder\n")
+    expect run_command("--seed soon").exit_code == 2
+  })
+}

@@ -1,0 +1,62 @@
+// Lays out a valley from a seed. The villages always stand on the same plots, in staggered rows,
+// and the seed decides their suns, their sizes and their trade.
+import arrays
+import random
+import ./valley { Road, Trade, Valley, Village, VillageId, village_count }
+
+// Columns run from west to east. Each row uses every other one.
+pub data Plot { name: Text, row: Int, column: Int }
+
+pub const rows = 4
+const columns = 9
+
+// Each name has its own initial, so that a player can type just that.
+const names: List<Text> = [
+  "Alder", "Brill", "Corve", "Dunmow", "Elham", "Fenny", "Garth", "Hythe", "Ickle",
+  "Jevon", "Kersey", "Lydd", "Marden", "Nunney", "Orton", "Pluck", "Quarley", "Ripe",
+]
+
+pub fn plot(village: VillageId) -> Plot {
+  // Two rows, of five and then four, fill each column once.
+  place = village % columns
+  is_short_row = place >= 5
+  Plot {
+    name: names[village],
+    row: 2 * (village / columns) + if is_short_row { 1 } else { 0 },
+    column: if is_short_row { 2 * (place - 5) + 1 } else { 2 * place },
+  }
+}
+
+pub fn new_valley(seed: Int) -> Valley {
+  var rng = random.new(seed)
+
+  // The sun reaches each column two minutes after the one to its east. A column's two villages are
+  // a minute apart, so that no two in the valley share a midday.
+  later_half = List.filled_by(columns, _ => rng.below(2))
+  villages: [Village; village_count] = arrays.filled_by(village => {
+    Plot { name, row, column } = plot(village)
+    Village {
+      name,
+      midday: 8 - 2 * column + if row / 2 == later_half[column] { 1 } else { 0 },
+      households: rng.between(1, 5),
+      market: rng.between(4, 9),
+    }
+  })
+
+  var land = Valley { villages, roads: [] }
+  for from in 0..village_count {
+    for to in from + 1..village_count {
+      if not are_adjacent(plot(from), plot(to)) { continue }
+
+      // No one road is worth changing the clock for, so the valley starts at rest.
+      trade: Trade = min(rng.between(3, 9), land.strain(from, to))
+      land.roads.push(Road { from, to, trade })
+    }
+  }
+
+  land
+}
+
+fn are_adjacent(a: Plot, b: Plot) -> Bool {
+  ((a.row - b.row).abs(), (a.column - b.column).abs()) is (0, 2) | (1, 1)
+}

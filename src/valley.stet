@@ -1,0 +1,41 @@
+// The lie of the land: the villages, their suns and the roads between them. No play changes it.
+
+pub const village_count = 18
+
+pub type VillageId = Int where 0 <= it < village_count
+
+// A standard of time goes by the village whose sun it follows, as in "Alder time".
+pub type Standard = VillageId
+
+// What a road's trade is worth to each of its ends while they keep the same time.
+pub type Trade = Int where 1 <= it <= 9
+
+pub data Village {
+  name: Text,
+  midday: Int where -30 <= it <= 30,  // Minutes after 12:00 on a railway watch.
+  households: Int where 1 <= it <= 9,
+  market: Int where 1 <= it <= 99,  // What a market right is worth to it.
+}
+
+pub data Road { from: VillageId, to: VillageId, trade: Trade } where from != to
+
+pub data Valley { villages: [Village; village_count], roads: List<Road> }
+
+// What it costs a village to give up its own noon at all, however near the other one is.
+pub const pride = 5
+
+// Returns the village at the other end, if the road reaches this one.
+pub fn Road.partner_of(self, village: VillageId) -> VillageId? {
+  if @from == village { @to } else if @to == village { @from } else { none }
+}
+
+// What a village suffers by ringing noon on this standard.
+pub fn Valley.strain(self, village: VillageId, standard: Standard) -> Int {
+  claim if standard == village { result == 0 }
+  claim if standard != village {
+    result == pride + (@villages[village].midday - @villages[standard].midday).abs()
+  }
+
+  if standard == village { return 0 }
+  pride + (@villages[village].midday - @villages[standard].midday).abs()
+}

@@ -1,0 +1,16 @@
+// Valleys that are small enough to work out by hand.
+import arrays
+import ./valley { Road, Trade, Valley, Village, VillageId }
+
+// Each village's midday is its own number, so village 3 suffers 5 + 3 on village 0's time.
+pub fn valley_with(roads: [(VillageId, VillageId, Trade)]) -> Valley {
+  Valley {
+    villages: arrays.filled_by(id => Village {
+      name: "V{id}",
+      midday: id,
+      households: 1,
+      market: 4,
+    }),
+    roads: roads.map(((from, to, trade)) => Road { from, to, trade }),
+  }
+}

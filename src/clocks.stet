@@ -2,6 +2,8 @@
 import arrays
 import ./valley { Road, Standard, Valley, VillageId, pride, village_count }
 
+part proofs/settling
+
 // A village's time, and what it holds for keeping that time. It forfeits those if it switches.
 pub data Bell { standard: Standard, gift: Size = 0, has_market: Bool = false }
 
@@ -14,10 +16,17 @@ pub data Switch { village: VillageId, from: Standard, to: Bell, before: Int, aft
 
 // The rules' measure of a village's benefit, if it rang `bell` while the others rang `bells`.
 pub spec fn worth(land: Valley, bells: [Bell], village: VillageId, bell: Bell) -> Int {
+  trade = land.roads.sum(road => trade_along(road, bells, village, bell.standard))
+  trade - strain_of(land, village, bell) + payments_of(land, village, bell)
+}
+
+spec fn strain_of(land: Valley, village: VillageId, bell: Bell) -> Int {
   minutes_astray = (land.villages[village].midday - land.villages[bell.standard].midday).abs()
-  strain = if bell.standard == village { 0 } else { pride + minutes_astray }
-  payments = bell.gift + if bell.has_market { land.villages[village].market } else { 0 }
-  land.roads.sum(road => trade_along(road, bells, village, bell.standard)) - strain + payments
+  if bell.standard == village { 0 } else { pride + minutes_astray }
+}
+
+spec fn payments_of(land: Valley, village: VillageId, bell: Bell) -> Int {
+  bell.gift + if bell.has_market { land.villages[village].market } else { 0 }
 }
 
 spec fn trade_along(road: Road, bells: [Bell], village: VillageId, standard: Standard) -> Int {
@@ -33,6 +42,35 @@ spec fn keeps(bells: [Bell], village: VillageId, standard: Standard) -> Bool {
 pub spec fn would_gain(land: Valley, bells: [Bell], village: VillageId, bell: Bell) -> Bool {
   bells.get(village) is some(held)
     and worth(land, bells, village, bell) > worth(land, bells, village, held)
+}
+
+// No village would gain by taking up any standard, unless someone paid it to.
+pub spec fn is_at_rest(land: Valley, bells: [Bell]) -> Bool {
+  every village in 0..village_count { is_content(land, bells, village) }
+}
+
+spec fn is_content(land: Valley, bells: [Bell], village: VillageId) -> Bool {
+  every standard in 0..village_count { not would_gain(land, bells, village, Bell { standard }) }
+}
+
+// The bells after these switches, made one at a time.
+pub spec fn replayed(bells: [Bell], switches: [Switch]) -> [Bell] {
+  claim result.size == bells.size
+
+  last = switches.last() else return bells
+  earlier = replayed(bells, switches[..switches.size - 1])
+  if last.village < earlier.size { earlier.with_item_at(last.village, last.to) } else { earlier }
+}
+
+// Nobody paid for these switches, and each one left its village strictly better off when it was
+// made.
+pub spec fn are_free_choices(land: Valley, bells: [Bell], switches: [Switch]) -> Bool {
+  last = switches.last() else return true
+  earlier = switches[..switches.size - 1]
+  are_free_choices(land, bells, earlier)
+    and would_gain(land, replayed(bells, earlier), last.village, last.to)
+    and last.to.gift == 0
+    and not last.to.has_market
 }
 
 // Every village rings its own noon. Those that are listed hold a market right for doing so.
@@ -83,4 +121,68 @@ pub fn Clocks.propose(edit self, land: Valley, village: VillageId, bell: Bell) -
   if after <= before { return none }
   @bells[village] = bell
   Switch { village, from: held.standard, to: bell, before, after }
+}
+
+// The standard that the village would choose unpaid. Of equals, it's the first in the alphabet.
+fn Clocks.favorite(self, land: Valley, village: VillageId) -> Standard {
+  claim every standard in 0..village_count {
+    worth(land, @bells, village, Bell { standard })
+      <= worth(land, @bells, village, Bell { standard: result })
+  }
+
+  var best: Standard = 0, best_benefit = @benefit(land, village, Bell { standard: 0 })
+  for standard in 1..village_count {
+    invariant best_benefit == worth(land, @bells, village, Bell { standard: best })
+    invariant every other in 0..standard {
+      worth(land, @bells, village, Bell { standard: other }) <= best_benefit
+    }
+
+    benefit = @benefit(land, village, Bell { standard })
+    if benefit > best_benefit { (best, best_benefit) = (standard, benefit) }
+  }
+
+  best
+}
+
+// Lets the first village that wants to change do so.
+fn Clocks.reconsider(edit self, land: Valley) -> Switch? {
+  claim if result is none { @bells == old @bells and is_at_rest(land, @bells) }
+  claim if result is some(switch) {
+    would_gain(land, old @bells, switch.village, switch.to)
+      and switch.to.gift == 0
+      and not switch.to.has_market
+      and @bells[..] == (old @bells).with_item_at(switch.village, switch.to)
+  }
+
+  for village in 0..village_count {
+    invariant @bells == old @bells
+    invariant every earlier in 0..village { is_content(land, @bells, earlier) }
+
+    favorite = Bell { standard: @favorite(land, village) }
+    if @propose(land, village, favorite) is some(switch) { return switch }
+  }
+
+  none
+}
+
+// Villages reconsider one at a time until none wants to change. Returns their switches, in order.
+pub fn Clocks.settle(edit self, land: Valley) -> List<Switch> {
+  claim terminates
+  claim is_at_rest(land, @bells)
+
+  // The switches are the whole story, and each was in its village's own interest.
+  claim @bells[..] == replayed(old @bells, result)
+  claim are_free_choices(land, old @bells, result)
+
+  var switches = List<Switch>()
+  loop {
+    invariant @bells[..] == replayed(old @bells, switches)
+    invariant are_free_choices(land, old @bells, switches)
+    decreases unrest(land, @bells)
+
+    spec earlier = @bells
+    switch = @reconsider(land) else return switches
+    proof switching_lowers_unrest(land, earlier, switch.village, switch.to)
+    switches.push(switch)
+  }
 }

@@ -1,4 +1,5 @@
 import ./samples { valley_with }
+import ./survey
 
 test "benefit is trade with those who agree, less strain, plus payments" {
   land = valley_with([(0, 3, 7), (3, 4, 2)])
@@ -25,4 +26,34 @@ test "a village that leaves forfeits its gift, and can't go back for it" {
   expect clocks.propose(land, 3, Bell { standard: 4, gift: 9 }) is not none
   expect clocks.bells[3] == Bell { standard: 4, gift: 9 }
   expect clocks.propose(land, 3, Bell { standard: 0 }) is none
+}
+
+fn steps(switches: [Switch]) -> List<(Int, Int)> {
+  switches.map(switch => (Int(switch.village), Int(switch.to.standard)))
+}
+
+test "one conversion tips several more, one at a time" {
+  land = valley_with([(0, 3, 1), (0, 2, 4), (3, 2, 4), (0, 1, 4), (2, 1, 3)])
+  var clocks = Clocks.new([])
+  expect clocks.settle(land).is_empty()
+  expect clocks.propose(land, 3, Bell { standard: 0, gift: 8 }) is not none
+  expect steps(clocks.settle(land)) == [(2, 0), (1, 0)]
+}
+
+test "two villages that each want the other's time don't swap forever" {
+  var clocks = Clocks.new([])
+  expect steps(clocks.settle(valley_with([(0, 1, 9)]))) == [(0, 1)]
+}
+
+test "a village goes back to its own sun when its partner leaves" {
+  land = valley_with([(0, 1, 9)])
+  var clocks = Clocks.new([])
+  _ = clocks.settle(land)
+  expect clocks.propose(land, 1, Bell { standard: 17, gift: 31 }) is not none
+  expect steps(clocks.settle(land)) == [(0, 0)]
+}
+
+test "a new valley is at rest" (seed: Int) {
+  var clocks = Clocks.new([])
+  expect clocks.settle(survey.new_valley(seed)).is_empty()
 }

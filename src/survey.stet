@@ -2,6 +2,7 @@
 // and the seed decides their suns, their sizes and their trade.
 import arrays
 import random
+import ./leaders { seated_at }
 import ./valley { Road, Trade, Valley, Village, VillageId, village_count }
 
 // Columns run from west to east. Each row uses every other one.
@@ -9,6 +10,11 @@ pub data Plot { name: Text, row: Int, column: Int }
 
 pub const rows = 4
 const columns = 9
+
+// The seats are all alike. Each holds its leader's own market, which is worth more than its roads
+// could ever be, so a seat weighs its benefit like any village and always stays.
+const seat_households = 3
+const seat_market = 50
 
 // Each name has its own initial, so that a player can type just that.
 const names: List<Text> = [
@@ -35,11 +41,12 @@ pub fn new_valley(seed: Int) -> Valley {
   later_half = List.filled_by(columns, _ => rng.below(2))
   villages: [Village; village_count] = arrays.filled_by(village => {
     Plot { name, row, column } = plot(village)
+    is_seat = seated_at(village) is not none
     Village {
       name,
       midday: 8 - 2 * column + if row / 2 == later_half[column] { 1 } else { 0 },
-      households: rng.between(1, 5),
-      market: rng.between(4, 9),
+      households: if is_seat { seat_households } else { rng.between(1, 5) },
+      market: if is_seat { seat_market } else { rng.between(4, 9) },
     }
   })
 

@@ -1,0 +1,107 @@
+// The valley as it stands between moves, and the offers that leaders make in it.
+import ./clocks { Bell, Clocks, Switch, are_free_choices, is_at_rest, replayed, would_gain }
+import ./leaders { Leader, leader_count, seated_at }
+import ./valley { Valley, VillageId }
+
+pub data Purse { coins: Size, rights: Size }
+
+const opening_purse = Purse { coins: 10, rights: 2 }
+
+// A price for adopting the leader's time: coins, a market right, or both.
+pub data Offer { village: VillageId, coins: Size = 0, has_right: Bool = false }
+
+pub type Refusal = already_joined | rival_seat | no_road | too_few_coins | no_right_left | declined
+
+// An accepted offer, and the switches that it set off.
+pub data Deal { offer: Offer, accepted: Switch, tipped: List<Switch> }
+
+pub type Board {
+  pub readonly land: Valley,
+  pub readonly clocks: Clocks,
+  pub readonly purses: [Purse; leader_count],
+}
+  // Play never goes on while a village still wants to change.
+  claim is_at_rest(@land, @clocks.bells)
+
+pub fn Board.new(take land: Valley) -> Board {
+  var clocks = Clocks.new(Leader.all.map(leader => leader.seat))
+  _ = clocks.settle(land)
+  Board { land, clocks, purses: [opening_purse; leader_count] }
+}
+
+pub fn Board.purse(self, leader: Leader) -> Purse { @purses[Int(leader)] }
+
+pub fn Board.is_in_bloc(self, leader: Leader, village: VillageId) -> Bool {
+  @clocks.bells[village].standard == leader.seat
+}
+
+// Why the leader can't bargain with this village at any price, if they can't.
+pub fn Board.obstacle(self, leader: Leader, village: VillageId) -> Refusal? {
+  if @is_in_bloc(leader, village) { return :already_joined }
+  if seated_at(village) is not none { return :rival_seat }
+  if @clocks.trade(@land, village, leader.seat) == 0 { return :no_road }
+  none
+}
+
+// The fewest coins that the village would take, with or without a market right beside them.
+pub fn Board.price(self, leader: Leader, village: VillageId, has_right: Bool) -> Size {
+  claim every coins: Size {
+    would_gain(@land, @clocks.bells, village, bell_for(leader, Offer { village, coins, has_right }))
+      == (coins >= result)
+  }
+
+  now = @clocks.benefit(@land, village, @clocks.bells[village])
+  unpaid = @clocks.benefit(@land, village, bell_for(leader, Offer { village, has_right }))
+  max(now - unpaid + 1, 0)
+}
+
+// What the village would ring and hold if it took the offer.
+pub fn bell_for(leader: Leader, offer: Offer) -> Bell {
+  claim result == Bell { standard: leader.seat, gift: offer.coins, has_market: offer.has_right }
+
+  Bell { standard: leader.seat, gift: offer.coins, has_market: offer.has_right }
+}
+
+pub fn Board.make_offer(edit self, leader: Leader, offer: Offer) -> Deal {
+  claim terminates
+  claim @land == old @land
+
+  // A neighbor takes any offer that the leader can pay, if and only if it strictly gains by it.
+  claim succeeds
+    == ((old self).obstacle(leader, offer.village) is none
+      and offer.coins <= (old self).purse(leader).coins
+      and (not offer.has_right or (old self).purse(leader).rights > 0)
+      and would_gain(@land, old @clocks.bells, offer.village, bell_for(leader, offer)))
+
+  // An offer that's refused costs nothing and changes nothing.
+  claim if fails { self == old self }
+
+  // The payment leaves the offering leader's purse once and in full, and no other purse is touched.
+  claim if succeeds {
+    every other: Leader {
+      @purse(other).coins
+          == (old self).purse(other).coins - (if other == leader { offer.coins } else { 0 })
+        and @purse(other).rights
+          == (old self).purse(other).rights
+            - (if other == leader and offer.has_right { 1 } else { 0 })
+    }
+  }
+
+  // The village gets all of it, and whatever else changes is some village's own free choice.
+  spec paid = (old @clocks.bells).with_item_at(offer.village, bell_for(leader, offer))
+  claim if succeeds {
+    are_free_choices(@land, paid, result.tipped)
+      and @clocks.bells[..] == replayed(paid, result.tipped)
+  }
+
+  if @obstacle(leader, offer.village) is some(refusal) { fail refusal }
+  edit purse = @purses[Int(leader)]
+  if offer.coins > purse.coins { fail Refusal.too_few_coins }
+  if offer.has_right and purse.rights == 0 { fail Refusal.no_right_left }
+  accepted =
+    @clocks.propose(@land, offer.village, bell_for(leader, offer)) else fail Refusal.declined
+
+  purse.coins -= offer.coins
+  if offer.has_right { purse.rights -= 1 }
+  Deal { offer, accepted, tipped: @clocks.settle(@land) }
+}

@@ -1,0 +1,56 @@
+import ./samples { valley_with }
+
+// The player's seat is village 2. Village 3 would lose 3 on its time, and 4 and 5 are near to
+// tipping.
+fn sample() -> Board {
+  Board.new(valley_with([
+    (2, 3, 3),
+    (2, 4, 4),
+    (3, 4, 4),
+    (2, 5, 5),
+    (4, 5, 4),
+    (2, 14, 1),
+    (3, 14, 1),
+  ]))
+}
+
+test "an accepted offer is paid for once, however many villages follow" {
+  var board = sample()
+  deal = board.make_offer(:player, Offer { village: 3, coins: 4 })
+  expect deal.tipped.map(switch => Int(switch.village)) == [4, 5]
+  expect board.purse(:player) == Purse { coins: 6, rights: 2 }
+  expect board.purse(:abbess) == opening_purse and board.purse(:squire) == opening_purse
+  expect board.clocks.bells[3] == Bell { standard: 2, gift: 4 }
+  expect board.clocks.bells[4] == Bell { standard: 2 }
+  expect board.make_offer(:player, Offer { village: 3, coins: 4 }) fails :already_joined
+}
+
+test "a leader who offers more than the price pays all of it" {
+  var board = sample()
+  _ = board.make_offer(:player, Offer { village: 3, coins: 10, has_right: true })
+  expect board.purse(:player) == Purse { coins: 0, rights: 1 }
+  expect board.clocks.bells[3] == Bell { standard: 2, gift: 10, has_market: true }
+}
+
+test "the price is one more than would leave the village even" {
+  var board = sample()
+  expect board.price(:player, 3, false) == 4 and board.price(:player, 3, true) == 0
+  expect board.make_offer(:player, Offer { village: 3, coins: 3 }) fails :declined
+  expect board.make_offer(:player, Offer { village: 3, has_right: true }).accepted.after == 1
+}
+
+test "an offer has to be to a neighbor, and within the leader's means" {
+  var board = sample()
+  expect board.make_offer(:player, Offer { village: 2, coins: 9 }) fails :already_joined
+  expect board.make_offer(:player, Offer { village: 14, coins: 9 }) fails :rival_seat
+  expect board.make_offer(:player, Offer { village: 1, coins: 9 }) fails :no_road
+  expect board.make_offer(:player, Offer { village: 3, coins: 11 }) fails :too_few_coins
+  expect board == sample()
+}
+
+test "a leader has only two market rights to give" {
+  var board = Board.new(valley_with([(2, 0, 4), (2, 1, 4), (2, 3, 4)]))
+  _ = board.make_offer(:player, Offer { village: 0, has_right: true })
+  _ = board.make_offer(:player, Offer { village: 1, has_right: true })
+  expect board.make_offer(:player, Offer { village: 3, has_right: true }) fails :no_right_left
+}

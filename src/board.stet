@@ -1,11 +1,16 @@
 // The valley as it stands between moves, and the offers that leaders make in it.
-import ./clocks { Bell, Clocks, Switch, are_free_choices, is_at_rest, replayed, would_gain }
+import ./clocks {
+  Bell, Clocks, Spending, Switch, are_free_choices, is_at_rest, replayed, would_gain,
+}
 import ./leaders { Leader, leader_count, seated_at }
-import ./valley { Valley, VillageId }
+import ./valley { Valley, VillageId, village_count }
 
 pub data Purse { coins: Size, rights: Size }
 
 const opening_purse = Purse { coins: 10, rights: 2 }
+
+// What each leader gets between seasons. It's the same for all, so that a lead doesn't feed itself.
+pub const income = 6
 
 // A price for adopting the leader's time: coins, a market right, or both.
 pub data Offer { village: VillageId, coins: Size = 0, has_right: Bool = false }
@@ -33,6 +38,24 @@ pub fn Board.purse(self, leader: Leader) -> Purse { @purses[Int(leader)] }
 
 pub fn Board.is_in_bloc(self, leader: Leader, village: VillageId) -> Bool {
   @clocks.bells[village].standard == leader.seat
+}
+
+// The leader's score.
+pub fn Board.households(self, leader: Leader) -> Int {
+  claim result == range_list(0, village_count).sum(village => {
+    if @clocks.bells[village].standard == leader.seat {
+      @land.villages[village].households
+    } else {
+      0
+    }
+  })
+
+  var total = 0
+  for village in 0..village_count {
+    if @is_in_bloc(leader, village) { total += @land.villages[village].households }
+  }
+
+  total
 }
 
 // Why the leader can't bargain with this village at any price, if they can't.
@@ -104,4 +127,23 @@ pub fn Board.make_offer(edit self, leader: Leader, offer: Offer) -> Deal {
   purse.coins -= offer.coins
   if offer.has_right { purse.rights -= 1 }
   Deal { offer, accepted, tipped: @clocks.settle(@land) }
+}
+
+// The villages spend their gifts, and reconsider without what they've spent.
+pub fn Board.spend_gifts(edit self, spending: Spending) -> List<Switch> {
+  claim terminates
+  claim @land == old @land and @purses == old @purses
+
+  @clocks.spend_gifts(spending)
+  @clocks.settle(@land)
+}
+
+pub fn Board.collect_income(edit self) {
+  claim @land == old @land and @clocks == old @clocks
+  claim every leader: Leader {
+    @purse(leader).coins == (old self).purse(leader).coins + income
+      and @purse(leader).rights == (old self).purse(leader).rights
+  }
+
+  for edit purse in @purses { purse.coins += income }
 }

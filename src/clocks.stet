@@ -186,3 +186,22 @@ pub fn Clocks.settle(edit self, land: Valley) -> List<Switch> {
     switches.push(switch)
   }
 }
+
+// How much of its gift each village spends. What it has spent no longer holds it to a time.
+pub type Spending = half | all_of_it
+
+pub fn Clocks.spend_gifts(edit self, spending: Spending) {
+  claim every village in 0..village_count {
+    @bells[village] == Bell {
+      ..(old @bells)[village],
+      gift: if spending is :half { (old @bells)[village].gift / 2 } else { 0 },
+    }
+  }
+
+  for edit bell in @bells {
+    bell.gift = match spending {
+      :half => bell.gift / 2
+      :all_of_it => 0
+    }
+  }
+}

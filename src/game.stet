@@ -1,0 +1,81 @@
+// Turns and seasons, until the railway comes.
+import ./board { Board, Deal, Offer, income }
+import ./clocks { Switch }
+import ./leaders { Leader, leader_count }
+import ./valley { Valley }
+
+pub const season_count = 6
+const turn_count = season_count * leader_count
+
+pub type Move = offer(Offer) | pass
+
+// What came of a move. `drift` is there if the move ended a season, and has the switches that
+// followed as the gifts were spent.
+pub data Turn { leader: Leader, deal: Deal?, drift: List<Switch>? }
+
+pub type Game { pub readonly board: Board, turns_taken: Int where 0 <= it <= turn_count }
+
+pub fn Game.new(take land: Valley) -> Game { Game { board: Board.new(land), turns_taken: 0 } }
+
+pub fn Game.is_over(self) -> Bool { @turns_taken == turn_count }
+
+// The number of seasons that have ended.
+pub fn Game.seasons_past(self) -> Int { @turns_taken / leader_count }
+
+// Whose turn it is. Whoever opened one season closes the next.
+pub fn Game.leader(self) -> Leader { Leader.all[(@turns_taken + @seasons_past()) % leader_count] }
+
+// Every leader, human or computer, moves through here.
+pub fn Game.play(edit self, move: Move) -> Turn {
+  require not @is_over()
+  claim terminates
+
+  // A refused offer doesn't even cost the turn, and a pass is never refused.
+  claim if fails { self == old self and move is :offer(_) }
+  claim if succeeds { @turns_taken == old @turns_taken + 1 }
+
+  // Nothing enters or leaves a purse but its own leader's payment, and the income between seasons.
+  claim if succeeds {
+    every leader: Leader {
+      before = (old @board).purse(leader)
+      paid = if move is :offer(offer) and leader == (old self).leader() {
+        offer
+      } else {
+        Offer { village: 0 }
+      }
+
+      earned = if @turns_taken % leader_count == 0 and not @is_over() { income } else { 0 }
+      @board.purse(leader).coins == before.coins - paid.coins + earned
+        and @board.purse(leader).rights == before.rights - if paid.has_right { 1 } else { 0 }
+    }
+  }
+
+  leader = @leader()
+  deal: Deal? = match move {
+    :offer(offer) => @board.make_offer(leader, offer)
+    :pass => none
+  }
+
+  @turns_taken += 1
+  if @turns_taken % leader_count != 0 { return Turn { leader, deal, drift: none } }
+
+  // If gifts outlasted the game, whoever moved last could simply buy it.
+  if @is_over() {
+    return Turn { leader, deal, drift: @board.spend_gifts(:all_of_it) }
+  }
+
+  @board.collect_income()
+  Turn { leader, deal, drift: @board.spend_gifts(:half) }
+}
+
+// The leaders with the most households on their time.
+pub fn Game.winners(self) -> List<Leader> {
+  claim every leader: Leader {
+    result.has(leader)
+      == every other: Leader { @board.households(other) <= @board.households(leader) }
+  }
+
+  Leader.all.filter(leader => {
+    Leader.all.all(other => @board.households(other) <= @board.households(leader))
+  })
+}

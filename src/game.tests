@@ -1,0 +1,108 @@
+import ./board { Purse }
+import ./clocks { Bell }
+import ./samples { valley_with }
+import ./survey
+import ./valley { VillageId, village_count }
+
+fn Game.pass_until(edit self, seasons_past: Int) {
+  while @seasons_past() < seasons_past { _ = @play(:pass) }
+}
+
+test "leaders take turns to open a season" {
+  var game = Game.new(valley_with([])), order = ""
+  while not game.is_over() { order.push(game.play(:pass).leader.name[0]) }
+  expect order == "pas" + "asp" + "spa" + "pas" + "asp" + "spa"
+  expect game.board.purse(:player) == Purse { coins: 10 + 5 * 6, rights: 2 }
+  expect game.winners() == [:player, :abbess, :squire]
+}
+
+test "a village that was only bought drifts back as it spends its gift" {
+  var game = Game.new(valley_with([(2, 3, 3)]))
+  _ = game.play(:offer(Offer { village: 3, coins: 7 }))
+  game.pass_until(1)
+  expect game.board.clocks.bells[3] == Bell { standard: 2, gift: 3 }  // A tie, so it stays.
+  game.pass_until(2)
+  expect game.board.clocks.bells[3] == Bell { standard: 3 }
+  expect game.board.purse(:player).coins == 10 - 7 + 2 * 6
+}
+
+test "a market right outlasts the railway's coming, and no gift does" {
+  var game = Game.new(valley_with([(2, 3, 3), (14, 13, 3)]))
+  _ = game.play(:offer(Offer { village: 3, has_right: true }))
+  game.pass_until(5)
+  _ = game.play(:pass)
+  _ = game.play(:pass)
+  turn = game.play(:offer(Offer { village: 13, coins: 40 }))
+  expect turn.deal is not none and turn.drift?.size == 1
+  expect game.is_over() and game.winners() == [:player]
+  expect game.board.households(:player) == 2 and game.board.households(:abbess) == 1
+}
+
+// A slow model of the spec's words, which shares no code with the program.
+fn model_benefit(land: Valley, bells: [Bell], village: VillageId, bell: Bell) -> Int {
+  var total: Int = bell.gift
+  if bell.has_market { total += land.villages[village].market }
+  if bell.standard != village {
+    total -= 5 + (land.villages[bell.standard].midday - land.villages[village].midday).abs()
+  }
+
+  for road in land.roads {
+    for (here, there) in [(road.from, road.to), (road.to, road.from)] {
+      if here == village and bells[there].standard == bell.standard { total += road.trade }
+    }
+  }
+
+  total
+}
+
+fn replay(land: Valley, edit bells: List<Bell>, switches: [Switch]) {
+  for switch in switches {
+    held = bells[switch.village]
+    expect switch.from == held.standard
+    expect switch.before == model_benefit(land, bells, switch.village, held)
+    expect switch.after == model_benefit(land, bells, switch.village, switch.to)
+    expect switch.after > switch.before
+    bells[switch.village] = switch.to
+  }
+
+  for village in 0..village_count {
+    now = model_benefit(land, bells, village, bells[village])
+    for standard in 0..village_count {
+      expect model_benefit(land, bells, village, Bell { standard }) <= now
+    }
+  }
+}
+
+// Bids around the price, so that many offers are taken and many are only just refused.
+data Bid { neighbor: u8, over_price: Int where -1 <= it <= 4, has_right: Bool }
+
+fn Game.move_for(self, bid: Bid) -> Move {
+  neighbors = List
+    .filled_by(village_count, id => VillageId(id))
+    .filter(id => @board.obstacle(@leader(), id) is none)
+  if neighbors.is_empty() { return :pass }
+  village = neighbors[Int(bid.neighbor) % neighbors.size]
+  coins = max(@board.price(@leader(), village, bid.has_right) + bid.over_price, 0)
+  :offer(Offer { village, coins, has_right: bid.has_right })
+}
+
+test "the turns tell the whole story of a game, and no seat is lost" (seed: Int, bids: [Bid; 30]) {
+  land = survey.new_valley(seed)
+  var game = Game.new(land), bells = copy game.board.clocks.bells[..], next = 0
+  while not game.is_over() {
+    move = if bids.get(next) is some(bid) { game.move_for(bid) } else { Move.pass }
+    next += 1
+    turn = game.play(move) catch _ { continue }
+    if turn.deal is some(deal) { replay(land, edit bells, [deal.accepted] + deal.tipped) }
+    if turn.drift is some(drift) {
+      for edit bell in bells {
+        bell.gift = if game.is_over() { 0 } else { bell.gift / 2 }
+      }
+
+      replay(land, edit bells, drift)
+    }
+
+    expect bells[..] == game.board.clocks.bells[..]
+    expect Leader.all.all(leader => game.board.is_in_bloc(leader, leader.seat))
+  }
+}

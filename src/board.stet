@@ -66,6 +66,10 @@ pub fn Board.obstacle(self, leader: Leader, village: VillageId) -> Refusal? {
   none
 }
 
+pub fn Board.neighbors(self, leader: Leader) -> List<VillageId> {
+  List.filled_by(village_count, id => VillageId(id)).filter(id => @obstacle(leader, id) is none)
+}
+
 // The fewest coins that the village would take, with or without a market right beside them.
 pub fn Board.price(self, leader: Leader, village: VillageId, has_right: Bool) -> Size {
   claim every coins: Size {
@@ -146,4 +150,12 @@ pub fn Board.collect_income(edit self) {
   }
 
   for edit purse in @purses { purse.coins += income }
+}
+
+// How things would stand if the railway came now, with nothing but trade and market rights to hold
+// each bloc together.
+pub fn Board.without_gifts(self) -> Board {
+  var board = copy self
+  _ = board.spend_gifts(:all_of_it)
+  board
 }

@@ -77,9 +77,7 @@ fn replay(land: Valley, edit bells: List<Bell>, switches: [Switch]) {
 data Bid { neighbor: u8, over_price: Int where -1 <= it <= 4, has_right: Bool }
 
 fn Game.move_for(self, bid: Bid) -> Move {
-  neighbors = List
-    .filled_by(village_count, id => VillageId(id))
-    .filter(id => @board.obstacle(@leader(), id) is none)
+  neighbors = @board.neighbors(@leader())
   if neighbors.is_empty() { return :pass }
   village = neighbors[Int(bid.neighbor) % neighbors.size]
   coins = max(@board.price(@leader(), village, bid.has_right) + bid.over_price, 0)

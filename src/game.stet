@@ -24,8 +24,8 @@ pub fn Game.seasons_past(self) -> Int { @turns_taken / leader_count }
 
 pub fn Game.is_last_season(self) -> Bool { @seasons_past() == season_count - 1 }
 
-// Whose turn it is. Whoever opened one season closes the next.
-pub fn Game.leader(self) -> Leader { Leader.all[(@turns_taken + @seasons_past()) % leader_count] }
+// Whose turn it is.
+pub fn Game.leader(self) -> Leader { Leader.all[@turns_taken % leader_count] }
 
 // Every leader, human or computer, moves through here.
 pub fn Game.play(edit self, move: Move) -> Turn {

@@ -8,10 +8,10 @@ fn Game.pass_until(edit self, seasons_past: Int) {
   while @seasons_past() < seasons_past { _ = @play(:pass) }
 }
 
-test "leaders take turns to open a season" {
+test "each leader moves once a season, in the same order" {
   var game = Game.new(valley_with([])), order = ""
   while not game.is_over() { order.push(game.play(:pass).leader.name[0]) }
-  expect order == "pas" + "asp" + "spa" + "pas" + "asp" + "spa"
+  expect order == "pas".repeat(6)
   expect game.board.purse(:player) == Purse { coins: 10 + 5 * 6, rights: 2 }
   expect game.winners() == [:player, :abbess, :squire]
 }
@@ -31,9 +31,9 @@ test "a market right outlasts the railway's coming, and no gift does" {
   _ = game.play(:offer(Offer { village: 3, has_right: true }))
   game.pass_until(5)
   _ = game.play(:pass)
-  _ = game.play(:pass)
-  turn = game.play(:offer(Offer { village: 13, coins: 40 }))
-  expect turn.deal is not none and turn.drift?.size == 1
+  _ = game.play(:offer(Offer { village: 13, coins: 40 }))
+  expect game.board.households(:abbess) == 2
+  expect game.play(:pass).drift?.size == 1
   expect game.is_over() and game.winners() == [:player]
   expect game.board.households(:player) == 2 and game.board.households(:abbess) == 1
 }

@@ -3,7 +3,7 @@
 import arrays
 import random
 import ./leaders { seated_at }
-import ./valley { Road, Trade, Valley, Village, VillageId, village_count }
+import ./valley { Road, Valley, Village, VillageId, pride, village_count }
 
 // Columns run from west to east. Each row uses every other one.
 pub data Plot { name: Text, row: Int, column: Int }
@@ -50,18 +50,18 @@ pub fn new_valley(seed: Int) -> Valley {
     }
   })
 
-  var land = Valley { villages, roads: [] }
+  var roads = List<Road>()
   for from in 0..village_count {
     for to in from + 1..village_count {
       if not are_adjacent(plot(from), plot(to)) { continue }
 
-      // No one road is worth changing the clock for, so the valley starts at rest.
-      trade: Trade = min(rng.between(3, 9), land.strain(from, to))
-      land.roads.push(Road { from, to, trade })
+      // No one road is worth more than the least strain, so the valley starts at rest. With richer
+      // roads, the first offer of a game tips nearly every village.
+      roads.push(Road { from, to, trade: rng.between(2, pride + 1) })
     }
   }
 
-  land
+  Valley { villages, roads }
 }
 
 fn are_adjacent(a: Plot, b: Plot) -> Bool {

@@ -1,4 +1,6 @@
 import cli
+import ./board { Board }
+import ./map
 import ./survey
 
 // Whose Noon Is It: bargain over a valley's clocks before the railway comes.
@@ -11,6 +13,6 @@ Options is cli.Cli { seed as "--seed" }
 fn main() -> u8 {
   options = cli.read<Options>("noon") catch e { return cli.report(e) }
   seed = options.seed else Random.below(100_000)
-  for village in survey.new_valley(seed).villages { Console.print(village.name) }
+  Console.print(map.draw(Board.new(survey.new_valley(seed))))
   0
 }

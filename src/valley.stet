@@ -39,3 +39,9 @@ pub fn Valley.strain(self, village: VillageId, standard: Standard) -> Int {
   if standard == village { return 0 }
   pride + (@villages[village].midday - @villages[standard].midday).abs()
 }
+
+// When this standard rings noon, by a railway watch.
+pub fn Valley.noon(self, standard: Standard) -> Text {
+  minutes = 12 * 60 + @villages[standard].midday
+  "{minutes / 60}:{(minutes % 60).zero_pad(2)}"
+}

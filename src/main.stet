@@ -1,6 +1,7 @@
 import cli
-import ./board { Board }
-import ./map
+import ./game { Game }
+import ./rivals
+import ./story
 import ./survey
 
 // Whose Noon Is It: bargain over a valley's clocks before the railway comes.
@@ -10,9 +11,27 @@ data Options {
 
 Options is cli.Cli { seed as "--seed" }
 
+fn say(lines: [Text]) {
+  for line in lines { Console.print(line) }
+}
+
+fn play(seed: Int) {
+  var game = Game.new(survey.new_valley(seed))
+  while not game.is_over() {
+    if game.leader() == :player { say([story.season_heading(game), ""]) }
+    turn = game.play(rivals.choose_move(game)) catch _ {
+      panic("a rival only makes offers that are taken")
+    }
+
+    say(story.turn(game, turn) + [""])
+  }
+
+  say(story.ending(game))
+}
+
 fn main() -> u8 {
   options = cli.read<Options>("noon") catch e { return cli.report(e) }
   seed = options.seed else Random.below(100_000)
-  Console.print(map.draw(Board.new(survey.new_valley(seed))))
+  play(seed)
   0
 }

@@ -1,0 +1,38 @@
+import ./survey
+
+fn read_line(line: Str) -> Command { parse(Board.new(survey.new_valley(7)), line) }
+
+test "an offer is of coins, a market right or both" {
+  expect read_line("offer Garth 9") == :offer(Offer { village: 6, coins: 9 })
+  expect read_line("offer garth 0 right") == :offer(Offer { village: 6, has_right: true })
+  expect read_line(" O  gar RIGHT 3 ") == :offer(Offer { village: 6, coins: 3, has_right: true })
+  expect read_line("try g 2") == :preview(Offer { village: 6, coins: 2 })
+}
+
+test "an offer that names no coins is for the price" {
+  expect read_line("offer garth") == :offer(Offer { village: 6, coins: 6 })
+
+  // A market right is worth 5 to Garth.
+  expect read_line("offer garth right") == :offer(Offer { village: 6, coins: 1, has_right: true })
+}
+
+test "the other commands" {
+  expect read_line("look r") == :look(17)
+  expect ["map", "pass", "help", "quit"].map(read_line) == [:map, :pass, :help, :quit]
+}
+
+test "a slip is never taken for a move" {
+  expect read_line(each("", "dance", "pass garth", "q")) fails :unknown_command
+  expect read_line(each("offer", "offer 5", "offer garthe 5", "look", "look a b")) fails :no_village
+}
+
+test "coins are a whole number that isn't negative" {
+  terms =
+    each("-1", "1.5", "five", "1 2", "right right", "1 right 1", "9".repeat(18), "9".repeat(40))
+  expect read_line("offer garth {terms}") fails :bad_terms
+}
+
+test "no line makes it panic" (start: Text, end: Text) {
+  _ = read_line("{start} {end}") catch _ { Command.pass }
+  _ = read_line("offer {start} {end}") catch _ { Command.pass }
+}

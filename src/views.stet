@@ -1,0 +1,112 @@
+// What the player is shown to help them choose a move.
+import unicode
+import ./board { Board, Offer, Refusal }
+import ./clocks { Bell }
+import ./leaders { Leader, seated_at }
+import ./map
+import ./story
+import ./valley { VillageId, village_count }
+
+pub fn situation(board: Board) -> List<Text> {
+  [map.draw(board), "", leaders_table(board), "", neighbors_table(board)]
+}
+
+fn leaders_table(board: Board) -> Text {
+  lasting = board.without_gifts()
+  var rows: List<List<Text>> = [["Leader", "Households", "Without gifts", "Coins", "Rights"]]
+  for leader in Leader.all {
+    purse = board.purse(leader)
+    rows.push([
+      "{Char(leader.mark)} {leader.title}",
+      "{board.households(leader)}",
+      "{lasting.households(leader)}",
+      "{purse.coins}",
+      "{purse.rights}",
+    ])
+  }
+
+  unicode.format_table(rows, [:left, :right, :right, :right, :right]).trim_end()
+}
+
+fn neighbors_table(board: Board) -> Text {
+  neighbors = board.neighbors(:player)
+  if neighbors.is_empty() { return "You have no neighbor left to bargain with." }
+  has_rights = board.purse(:player).rights > 0
+  var rows: List<List<Text>> = [["Neighbor", "Keeps", "Households", "Price"]]
+  if has_rights { rows[0].push("With a right") }
+  for village in neighbors {
+    var row: List<Text> = [
+      board.land.villages[village].name,
+      story.time_for(board.land, village, board.clocks.bells[village].standard),
+      "{board.land.villages[village].households}",
+      "{board.price(:player, village, false)}",
+    ]
+    if has_rights { row.push("{board.price(:player, village, true)}") }
+    rows.push(row)
+  }
+
+  unicode.format_table(rows, [:left, :left, :right, :right, :right]).trim_end()
+}
+
+// One village's accounts: its benefit now, and on each time that it might think of taking up.
+pub fn accounts(board: Board, village: VillageId) -> List<Text> {
+  land = board.land
+  place = land.villages[village]
+  held = board.clocks.bells[village]
+  var rows: List<List<Text>> = [["", "Trade", "Strain", "Gift", "Market", "Benefit"]]
+  rows.push(account_row(board, village, "keeping", held))
+  for standard in 0..village_count {
+    is_in_reach = standard == village or board.clocks.trade(land, village, standard) > 0
+    if is_in_reach and standard != held.standard {
+      rows.push(account_row(board, village, "or on", Bell { standard }))
+    }
+  }
+
+  households = place.households.with_noun("household", "households")
+  [
+    "{place.name} has {households}, and its sun is highest at {land.noon(village)}.",
+    if seated_at(village) is none {
+      "A market right is worth {place.market} to it."
+    } else {
+      "It's a leader's seat, and has that leader's own market."
+    },
+    unicode.format_table(rows, [:left, :right, :right, :right, :right, :right]).trim_end(),
+  ]
+}
+
+fn account_row(board: Board, village: VillageId, verb: Str, bell: Bell) -> List<Text> {
+  land = board.land
+  [
+    "{verb} {story.time_for(land, village, bell.standard)}",
+    "{board.clocks.trade(land, village, bell.standard)}",
+    "{-land.strain(village, bell.standard)}",
+    "{bell.gift}",
+    "{if bell.has_market { land.villages[village].market } else { 0 }}",
+    "{board.clocks.benefit(land, village, bell)}",
+  ]
+}
+
+// What would come of the player's offer, tried on a copy of the board.
+pub fn preview(board: Board, offer: Offer) -> List<Text> {
+  var after = copy board
+  deal = after.make_offer(:player, offer) catch reason { return [refusal(board, offer, reason)] }
+  lasting = after.without_gifts().households(:player)
+  ["If you paid {board.land.villages[offer.village].name} {story.payment(offer)}:"]
+    + story.deal(board.land, deal)
+    + ["You'd have {after.households(:player)} households, or {lasting} without gifts."]
+}
+
+pub fn refusal(board: Board, offer: Offer, reason: Refusal) -> Text {
+  name = board.land.villages[offer.village].name
+  match reason {
+    :already_joined => "{name} already keeps your time."
+    :rival_seat => "{name} is a rival's seat, and isn't for sale."
+    :no_road => "{name} has no road to a village on your time."
+    :too_few_coins => "That takes {offer.coins.with_noun("coin", "coins")}, and you have {board.purse(:player).coins}."
+    :no_right_left => "You have no market right left to give."
+    :declined => {
+      price = Offer { ..offer, coins: board.price(:player, offer.village, offer.has_right) }
+      "{name} would be no better off. It wants {story.payment(price)}."
+    }
+  }
+}

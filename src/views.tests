@@ -1,0 +1,60 @@
+import ./samples { valley_with }
+
+// Village 3 costs 4 coins, and tips village 4, which then helps to hold it.
+fn sample() -> Board {
+  Board.new(valley_with([(2, 3, 3), (2, 4, 4), (3, 4, 4), (2, 1, 1), (3, 14, 1)]))
+}
+
+test "the tables show each leader's standing and each neighbor's price" {
+  var board = sample()
+  _ = board.make_offer(:player, Offer { village: 1, coins: 7 })
+  expect leaders_table(board).lines() == [
+    "Leader        Households  Without gifts  Coins  Rights",
+    "# You                  2              1      3       2",
+    "+ The Abbess           1              1     10       2",
+    "~ The Squire           1              1     10       2",
+  ]
+  expect neighbors_table(board).lines() == [
+    "Neighbor  Keeps         Households  Price  With a right",
+    "V3        its own noon           1      4             0",
+    "V4        its own noon           1      4             0",
+  ]
+  expect neighbors_table(Board.new(valley_with([]))) == "You have no neighbor left to bargain with."
+}
+
+test "a village's accounts add up to its benefit on each time in reach" {
+  var board = sample()
+  _ = board.make_offer(:player, Offer { village: 3, coins: 2, has_right: true })
+  expect accounts(board, 3).join("\n").lines() == [
+    "V3 has 1 household, and its sun is highest at 12:03.",
+    "A market right is worth 4 to it.",
+    "                    Trade  Strain  Gift  Market  Benefit",
+    "keeping V2 time         7      -6     2       4        7",
+    "or on its own noon      0       0     0       0        0",
+    "or on V14 time          1     -16     0       0      -15",
+  ]
+}
+
+test "a preview shows who would follow" {
+  expect preview(sample(), Offer { village: 3, coins: 4 }) == [
+    "If you paid V3 4 coins:",
+    "  V3 turns from its own noon to V2 time (benefit 0 -> 1).",
+    "  V4 tips from its own noon to V2 time (benefit 0 -> 1).",
+    "You'd have 3 households, or 3 without gifts.",
+  ]
+}
+
+test "a refusal says why" {
+  (offer, reason) = each(
+    (Offer { village: 2 }, "V2 already keeps your time."),
+    (Offer { village: 14 }, "V14 is a rival's seat, and isn't for sale."),
+    (Offer { village: 9 }, "V9 has no road to a village on your time."),
+    (Offer { village: 3, coins: 11 }, "That takes 11 coins, and you have 10."),
+    (Offer { village: 3, coins: 3 }, "V3 would be no better off. It wants 4 coins."),
+    (
+      Offer { village: 1, has_right: true },
+      "V1 would be no better off. It wants 2 coins and a market right.",
+    ),
+  )
+  expect preview(sample(), offer) == [reason]
+}

@@ -1,0 +1,43 @@
+// The rules and the commands, in the player's words.
+import ./game { season_count }
+import ./valley { pride }
+
+pub fn welcome(seed: Int) -> Text {
+  """
+    WHOSE NOON IS IT (valley {seed})
+
+    Every village here rings noon by its own sun, and in {season_count} seasons the railway
+    comes. You lead Corve. Get more households onto Corve time than the Abbess of
+    Orton or the Squire of Ripe get onto theirs, and the timetable is yours.
+
+    The map shows when each village rings noon, and what each road's trade is worth
+    to villages that agree. Pay one to switch, and its partners may follow.
+    """
+}
+
+pub const prompt = "Your move: offer VILLAGE, try VILLAGE, look VILLAGE, pass, map, help or quit."
+
+pub fn rules() -> Text {
+  """
+    A village's benefit is
+      + the trade on each road to a village that keeps the same time
+      - its strain: {pride} for giving up its own noon, and 1 a minute from its sun
+      + what's left of the coins that it was paid to keep this time, its gift
+      + the worth of a market right, if it was given one for keeping this time.
+    It switches only if that strictly improves, and forfeits its gift and right.
+    Half of a gift is spent each season, and the rest as the railway arrives, so
+    only trade and market rights hold a bloc in the end. You get no more rights.
+
+    Each season you can make one deal, with a village that has a road to your bloc.
+      offer garth          pay Garth its price, the fewest coins that it would take
+      offer garth 9        pay it 9 coins, which makes it harder to win away
+      offer garth right    give it a market right, and any coins that it still wants
+      offer garth 3 right  give it 3 coins and a market right
+      try garth            see what an offer would do, on any of the terms above
+      look garth           see what each time is worth to a village
+      map                  see the map and the prices again
+      pass                 save your coins this season
+      quit                 leave the game
+    First letters will do, as in "o g 9". A refused offer doesn't cost your turn.
+    """
+}

@@ -1,6 +1,7 @@
 // The valley as it stands between moves, and the offers that leaders make in it.
 import ./clocks {
-  Bell, Clocks, Spending, Switch, are_free_choices, is_at_rest, replayed, would_gain,
+  Bell, Clocks, Spending, Switch, after_spending, are_free_choices, is_at_rest, replayed,
+  would_gain,
 }
 import ./leaders { Leader, leader_count, seated_at }
 import ./valley { Valley, VillageId, village_count }
@@ -60,6 +61,16 @@ pub fn Board.households(self, leader: Leader) -> Int {
 
 // Why the leader can't bargain with this village at any price, if they can't.
 pub fn Board.obstacle(self, leader: Leader, village: VillageId) -> Refusal? {
+  // Leaders may bargain with any village that has a road to their bloc, unless it's in it or a
+  // seat.
+  claim (result is none)
+    == (@clocks.bells[village].standard != leader.seat
+      and (every rival: Leader { rival.seat != village })
+      and any road in @land.roads {
+        (road.from == village and @clocks.bells[road.to].standard == leader.seat)
+          or (road.to == village and @clocks.bells[road.from].standard == leader.seat)
+      })
+
   if @is_in_bloc(leader, village) { return :already_joined }
   if seated_at(village) is not none { return :rival_seat }
   if @clocks.trade(@land, village, leader.seat) == 0 { return :no_road }
@@ -137,6 +148,10 @@ pub fn Board.make_offer(edit self, leader: Leader, offer: Offer) -> Deal {
 pub fn Board.spend_gifts(edit self, spending: Spending) -> List<Switch> {
   claim terminates
   claim @land == old @land and @purses == old @purses
+
+  // Here too, a time changes only by its village's own free choice.
+  spec spent = after_spending(old @clocks.bells, spending)
+  claim are_free_choices(@land, spent, result) and @clocks.bells[..] == replayed(spent, result)
 
   @clocks.spend_gifts(spending)
   @clocks.settle(@land)

@@ -190,13 +190,12 @@ pub fn Clocks.settle(edit self, land: Valley) -> List<Switch> {
 // How much of its gift each village spends. What it has spent no longer holds it to a time.
 pub type Spending = half | all_of_it
 
+pub spec fn after_spending(bells: [Bell], spending: Spending) -> [Bell] {
+  bells.map(bell => Bell { ..bell, gift: if spending is :half { bell.gift / 2 } else { 0 } })
+}
+
 pub fn Clocks.spend_gifts(edit self, spending: Spending) {
-  claim every village in 0..village_count {
-    @bells[village] == Bell {
-      ..(old @bells)[village],
-      gift: if spending is :half { (old @bells)[village].gift / 2 } else { 0 },
-    }
-  }
+  claim @bells[..] == after_spending(old @bells, spending)
 
   for edit bell in @bells {
     bell.gift = match spending {

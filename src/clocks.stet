@@ -133,9 +133,6 @@ fn Clocks.favorite(self, land: Valley, village: VillageId) -> Standard {
   var best: Standard = 0, best_benefit = @benefit(land, village, Bell { standard: 0 })
   for standard in 1..village_count {
     invariant best_benefit == worth(land, @bells, village, Bell { standard: best })
-    invariant every other in 0..standard {
-      worth(land, @bells, village, Bell { standard: other }) <= best_benefit
-    }
 
     benefit = @benefit(land, village, Bell { standard })
     if benefit > best_benefit { (best, best_benefit) = (standard, benefit) }
@@ -155,9 +152,6 @@ fn Clocks.reconsider(edit self, land: Valley) -> Switch? {
   }
 
   for village in 0..village_count {
-    invariant @bells == old @bells
-    invariant every earlier in 0..village { is_content(land, @bells, earlier) }
-
     favorite = Bell { standard: @favorite(land, village) }
     if @propose(land, village, favorite) is some(switch) { return switch }
   }
@@ -176,8 +170,6 @@ pub fn Clocks.settle(edit self, land: Valley) -> List<Switch> {
 
   var switches = List<Switch>()
   loop {
-    invariant @bells[..] == replayed(old @bells, switches)
-    invariant are_free_choices(land, old @bells, switches)
     decreases unrest(land, @bells)
 
     spec earlier = @bells

@@ -19,3 +19,19 @@
 4. An offer that's refused costs nothing and changes nothing, and nobody spends what they don't have.
 5. Computer leaders play by the same rules as I do.
 6. The final map and the winner are what the villages really chose.
+
+## Other rules
+
+- The game's `help` gives the formula for a village's benefit, and how gifts are spent.
+- Each season you move first, then the Abbess, then the Squire. A move is one deal or a pass.
+- Each leader starts with 10 coins and 2 market rights, and gets 6 coins between seasons. Coins that
+  are left at the end count for nothing.
+- A leader can't pay a village that already keeps their time, or bargain for a rival's seat.
+- A seat holds its leader's own market, which is worth so much that it never wants to switch.
+- Unpaid, a village may take up any village's time, whether or not a leader backs it.
+- After each change, the first village in the alphabet that wants to switch goes next. It takes the
+  time that's best for it, or of equals, the first in the alphabet. On a tie with its own, it stays.
+- Leaders who tie for the most households share the win.
+- Commands ignore case. A village's name can be cut short, and so can a command, to its first letter,
+  apart from `quit`.
+- If the input ends, the game stops as it does for `quit`, with exit code 0. Games aren't saved.

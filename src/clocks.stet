@@ -1,5 +1,4 @@
 // Which time each village keeps, what that's worth to it, and how it changes its mind.
-import arrays
 import ./valley { Road, Standard, Valley, VillageId, pride, village_count }
 
 part proofs/settling
@@ -75,11 +74,12 @@ pub spec fn are_free_choices(land: Valley, bells: [Bell], switches: [Switch]) ->
 
 // Every village rings its own noon. Those that are listed hold a market right for doing so.
 pub fn Clocks.new(market_towns: [VillageId]) -> Clocks {
-  Clocks {
-    bells: arrays.filled_by(village => {
-      Bell { standard: village, has_market: market_towns.has(village) }
-    }),
+  var bells = [Bell { standard: 0 }; village_count]
+  for village in 0..village_count {
+    bells[village] = Bell { standard: village, has_market: market_towns.has(village) }
   }
+
+  Clocks { bells }
 }
 
 // The village's trade with those of its partners that keep this standard.

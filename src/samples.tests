@@ -1,11 +1,10 @@
 // Valleys that are small enough to work out by hand.
-import arrays
-import ./valley { Road, Trade, Valley, Village, VillageId }
+import ./valley { Road, Trade, Valley, Village, VillageId, village_count }
 
 // Each village's midday is its own number, so village 3 suffers 5 + 3 on village 0's time.
 pub fn valley_with(roads: [(VillageId, VillageId, Trade)]) -> Valley {
   Valley {
-    villages: arrays.filled_by(id => Village {
+    villages: List.filled_by(village_count, id => Village {
       name: "V{id}",
       midday: id,
       households: 1,

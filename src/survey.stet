@@ -1,6 +1,5 @@
 // Lays out a valley from a seed. The villages always stand on the same plots, in staggered rows,
 // and the seed decides their suns, their sizes and their trade.
-import arrays
 import random
 import ./leaders { seated_at }
 import ./valley { Road, Valley, Village, VillageId, pride, village_count }
@@ -39,7 +38,7 @@ pub fn new_valley(seed: Int) -> Valley {
   // The sun reaches each column two minutes after the one to its east. A column's two villages are
   // a minute apart, so that no two in the valley share a midday.
   later_half = List.filled_by(columns, _ => rng.below(2))
-  villages: [Village; village_count] = arrays.filled_by(village => {
+  villages = List.filled_by(village_count, village => {
     Plot { name, row, column } = plot(village)
     is_seat = seated_at(village) is not none
     Village {

@@ -19,7 +19,7 @@ pub data Village {
 
 pub data Road { from: VillageId, to: VillageId, trade: Trade } where from != to
 
-pub data Valley { villages: [Village; village_count], roads: List<Road> }
+pub data Valley { villages: List<Village> where it.size == village_count, roads: List<Road> }
 
 // What it costs a village to give up its own noon at all, however near the other one is.
 pub const pride = 5

@@ -61,13 +61,30 @@ pub spec fn replayed(bells: [Bell], switches: [Switch]) -> [Bell] {
   if last.village < earlier.size { earlier.with_item_at(last.village, last.to) } else { earlier }
 }
 
-// Nobody paid for these switches, and each one left its village strictly better off when it was
-// made.
+// No time is better for the village, unpaid, and none before it in the alphabet is as good.
+spec fn is_favorite(land: Valley, bells: [Bell], village: VillageId, standard: Standard) -> Bool {
+  best = worth(land, bells, village, Bell { standard })
+  every other in 0..village_count {
+    benefit = worth(land, bells, village, Bell { standard: other })
+    if other < standard { benefit < best } else { benefit <= best }
+  }
+}
+
+// The first village in the alphabet that wants to change takes up its favorite time.
+spec fn comes_next(land: Valley, bells: [Bell], switch: Switch) -> Bool {
+  is_favorite(land, bells, switch.village, switch.to.standard)
+    and every earlier in 0..switch.village { is_content(land, bells, earlier) }
+}
+
+// Nobody paid for these switches. Each one came in its turn, and left its village strictly better
+// off when it was made.
 pub spec fn are_free_choices(land: Valley, bells: [Bell], switches: [Switch]) -> Bool {
   last = switches.last() else return true
   earlier = switches[..switches.size - 1]
+  rung = replayed(bells, earlier)
   are_free_choices(land, bells, earlier)
-    and would_gain(land, replayed(bells, earlier), last.village, last.to)
+    and would_gain(land, rung, last.village, last.to)
+    and comes_next(land, rung, last)
     and last.to.gift == 0
     and not last.to.has_market
 }
@@ -125,10 +142,7 @@ pub fn Clocks.propose(edit self, land: Valley, village: VillageId, bell: Bell) -
 
 // The standard that the village would choose unpaid. Of equals, it's the first in the alphabet.
 fn Clocks.favorite(self, land: Valley, village: VillageId) -> Standard {
-  claim every standard in 0..village_count {
-    worth(land, @bells, village, Bell { standard })
-      <= worth(land, @bells, village, Bell { standard: result })
-  }
+  claim is_favorite(land, @bells, village, result)
 
   var best: Standard = 0, best_benefit = @benefit(land, village, Bell { standard: 0 })
   for standard in 1..village_count {
@@ -146,6 +160,7 @@ fn Clocks.reconsider(edit self, land: Valley) -> Switch? {
   claim if result is none { @bells == old @bells and is_at_rest(land, @bells) }
   claim if result is some(switch) {
     would_gain(land, old @bells, switch.village, switch.to)
+      and comes_next(land, old @bells, switch)
       and switch.to.gift == 0
       and not switch.to.has_market
       and @bells[..] == (old @bells).with_item_at(switch.village, switch.to)

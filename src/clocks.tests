@@ -53,6 +53,23 @@ test "a village goes back to its own sun when its partner leaves" {
   expect steps(clocks.settle(land)) == [(0, 0)]
 }
 
+test "of two times that are equally good, a village takes the first in the alphabet" {
+  var clocks = Clocks.new([4, 6])
+  expect steps(clocks.settle(valley_with([(5, 6, 8), (5, 4, 8)]))) == [(5, 4)]
+}
+
+test "a village takes the best time, and not the first that it would gain by" {
+  var clocks = Clocks.new([4, 6])
+  expect steps(clocks.settle(valley_with([(5, 4, 8), (5, 6, 9)]))) == [(5, 6)]
+}
+
+test "after each change, the first village in the alphabet that wants to switch goes next" {
+  // Village 9 wants to switch all along, but village 1 only once village 3 has.
+  land = valley_with([(9, 10, 7), (3, 2, 8), (1, 2, 4), (1, 3, 4)])
+  var clocks = Clocks.new([2, 10])
+  expect steps(clocks.settle(land)) == [(3, 2), (1, 2), (9, 10)]
+}
+
 test "a new valley is at rest" (seed: Int) {
   var clocks = Clocks.new([])
   expect clocks.settle(survey.new_valley(seed)).is_empty()

@@ -4,6 +4,11 @@ test "no two villages share a midday or an initial" (seed: Int) {
   expect Set.of(villages.map(village => village.name[0])).size == village_count
 }
 
+// The rules break ties by the alphabet, and the code breaks them by these positions.
+test "the villages are listed in alphabetical order" (seed: Int) {
+  expect new_valley(seed).villages.map(village => village.name).is_sorted()
+}
+
 test "the sun comes to the east first" (seed: Int, a: VillageId, b: VillageId) {
   villages = new_valley(seed).villages
   if plot(a).column > plot(b).column { expect villages[a].midday < villages[b].midday }

@@ -1,7 +1,7 @@
 // The valley as it stands between moves, and the offers that leaders make in it.
 import ./clocks {
-  Bell, Clocks, Spending, Switch, after_spending, are_free_choices, is_at_rest, replayed,
-  would_gain,
+  Bell, Clocks, Spending, Switch, after_spending, after_switch, are_free_choices, is_at_rest,
+  is_true_account, replayed, would_gain,
 }
 import ./leaders { Leader, leader_count, seated_at }
 import ./valley { Valley, VillageId, village_count }
@@ -100,6 +100,21 @@ pub fn bell_for(leader: Leader, offer: Offer) -> Bell {
   Bell { standard: leader.seat, gift: offer.coins, has_market: offer.has_right }
 }
 
+// The village that was paid got the whole offer and gained by it, the others followed freely, and
+// each switch is truly told.
+pub spec fn is_true_deal(land: Valley, bells: [Bell], leader: Leader, deal: Deal) -> Bool {
+  Deal { offer, accepted, tipped } = deal
+  accepted.village == offer.village
+    and accepted.to == bell_for(leader, offer)
+    and would_gain(land, bells, accepted.village, accepted.to)
+    and is_true_account(land, bells, accepted)
+    and are_free_choices(land, after_switch(bells, accepted), tipped)
+}
+
+pub spec fn after_deal(bells: [Bell], deal: Deal) -> [Bell] {
+  replayed(after_switch(bells, deal.accepted), deal.tipped)
+}
+
 pub fn Board.make_offer(edit self, leader: Leader, offer: Offer) -> Deal {
   claim terminates
   claim @land == old @land
@@ -126,10 +141,10 @@ pub fn Board.make_offer(edit self, leader: Leader, offer: Offer) -> Deal {
   }
 
   // The village gets all of it, and whatever else changes is some village's own free choice.
-  spec paid = (old @clocks.bells).with_item_at(offer.village, bell_for(leader, offer))
   claim if succeeds {
-    are_free_choices(@land, paid, result.tipped)
-      and @clocks.bells[..] == replayed(paid, result.tipped)
+    result.offer == offer
+      and is_true_deal(@land, old @clocks.bells, leader, result)
+      and @clocks.bells[..] == after_deal(old @clocks.bells, result)
   }
 
   if @obstacle(leader, offer.village) is some(refusal) { fail refusal }

@@ -52,13 +52,24 @@ spec fn is_content(land: Valley, bells: [Bell], village: VillageId) -> Bool {
   every standard in 0..village_count { not would_gain(land, bells, village, Bell { standard }) }
 }
 
+pub spec fn after_switch(bells: [Bell], switch: Switch) -> [Bell] {
+  if switch.village < bells.size { bells.with_item_at(switch.village, switch.to) } else { bells }
+}
+
 // The bells after these switches, made one at a time.
 pub spec fn replayed(bells: [Bell], switches: [Switch]) -> [Bell] {
   claim result.size == bells.size
 
   last = switches.last() else return bells
-  earlier = replayed(bells, switches[..switches.size - 1])
-  if last.village < earlier.size { earlier.with_item_at(last.village, last.to) } else { earlier }
+  after_switch(replayed(bells, switches[..switches.size - 1]), last)
+}
+
+// The switch says truly which time its village left, and what its benefit was before and after.
+pub spec fn is_true_account(land: Valley, bells: [Bell], switch: Switch) -> Bool {
+  bells.get(switch.village) is some(held)
+    and switch.from == held.standard
+    and switch.before == worth(land, bells, switch.village, held)
+    and switch.after == worth(land, bells, switch.village, switch.to)
 }
 
 // No time is better for the village, unpaid, and none before it in the alphabet is as good.
@@ -76,8 +87,8 @@ spec fn comes_next(land: Valley, bells: [Bell], switch: Switch) -> Bool {
     and every earlier in 0..switch.village { is_content(land, bells, earlier) }
 }
 
-// Nobody paid for these switches. Each one came in its turn, and left its village strictly better
-// off when it was made.
+// Nobody paid for these switches. Each one came in its turn, left its village strictly better off
+// when it was made, and is truly told.
 pub spec fn are_free_choices(land: Valley, bells: [Bell], switches: [Switch]) -> Bool {
   last = switches.last() else return true
   earlier = switches[..switches.size - 1]
@@ -85,6 +96,7 @@ pub spec fn are_free_choices(land: Valley, bells: [Bell], switches: [Switch]) ->
   are_free_choices(land, bells, earlier)
     and would_gain(land, rung, last.village, last.to)
     and comes_next(land, rung, last)
+    and is_true_account(land, rung, last)
     and last.to.gift == 0
     and not last.to.has_market
 }
@@ -129,6 +141,7 @@ pub fn Clocks.propose(edit self, land: Valley, village: VillageId, bell: Bell) -
   claim if result is some(switch) {
     switch.village == village
       and switch.to == bell
+      and is_true_account(land, old @bells, switch)
       and @bells[..] == (old @bells).with_item_at(village, bell)
   }
 
@@ -161,6 +174,7 @@ fn Clocks.reconsider(edit self, land: Valley) -> Switch? {
   claim if result is some(switch) {
     would_gain(land, old @bells, switch.village, switch.to)
       and comes_next(land, old @bells, switch)
+      and is_true_account(land, old @bells, switch)
       and switch.to.gift == 0
       and not switch.to.has_market
       and @bells[..] == (old @bells).with_item_at(switch.village, switch.to)

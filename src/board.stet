@@ -100,6 +100,13 @@ pub fn bell_for(leader: Leader, offer: Offer) -> Bell {
   Bell { standard: leader.seat, gift: offer.coins, has_market: offer.has_right }
 }
 
+pub spec fn would_be_taken(board: Board, leader: Leader, offer: Offer) -> Bool {
+  board.obstacle(leader, offer.village) is none
+    and offer.coins <= board.purse(leader).coins
+    and (not offer.has_right or board.purse(leader).rights > 0)
+    and would_gain(board.land, board.clocks.bells, offer.village, bell_for(leader, offer))
+}
+
 // The village that was paid got the whole offer and gained by it, the others followed freely, and
 // each switch is truly told.
 pub spec fn is_true_deal(land: Valley, bells: [Bell], leader: Leader, deal: Deal) -> Bool {
@@ -120,11 +127,7 @@ pub fn Board.make_offer(edit self, leader: Leader, offer: Offer) -> Deal {
   claim @land == old @land
 
   // A neighbor takes any offer that the leader can pay, if and only if it strictly gains by it.
-  claim succeeds
-    == ((old self).obstacle(leader, offer.village) is none
-      and offer.coins <= (old self).purse(leader).coins
-      and (not offer.has_right or (old self).purse(leader).rights > 0)
-      and would_gain(@land, old @clocks.bells, offer.village, bell_for(leader, offer)))
+  claim succeeds == would_be_taken(old self, leader, offer)
 
   // An offer that's refused costs nothing and changes nothing.
   claim if fails { self == old self }

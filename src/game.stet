@@ -1,6 +1,6 @@
 // Turns and seasons, until the railway comes.
-import ./board { Board, Deal, Offer, income }
-import ./clocks { Switch }
+import ./board { Board, Deal, Offer, after_deal, income, is_true_deal, would_be_taken }
+import ./clocks { Switch, after_spending, are_free_choices, replayed }
 import ./leaders { Leader, leader_count }
 import ./valley { Valley }
 
@@ -27,14 +27,47 @@ pub fn Game.is_last_season(self) -> Bool { @seasons_past() == season_count - 1 }
 // Whose turn it is.
 pub fn Game.leader(self) -> Leader { Leader.all[@turns_taken % leader_count] }
 
+pub spec fn is_allowed(game: Game, move: Move) -> Bool {
+  if move is :offer(offer) { would_be_taken(game.board, game.leader(), offer) }
+}
+
+spec fn tells_of_move(before: Board, move: Move, turn: Turn) -> Bool {
+  deal = turn.deal else return move is :pass
+  move == :offer(deal.offer) and is_true_deal(before.land, before.clocks.bells, turn.leader, deal)
+}
+
+// The deal comes first. If the season then ends, each village spends half of its gift, or all of it
+// as the railway comes, and they drift by their own free choice.
+spec fn tells_of_bells(before: Board, turn: Turn, after: Game) -> Bool {
+  bells = before.clocks.bells[..]
+  dealt = if turn.deal is some(deal) { after_deal(bells, deal) } else { bells }
+  drift = turn.drift else return after.board.clocks.bells[..] == dealt
+  spent = after_spending(dealt, if after.is_over() { :all_of_it } else { :half })
+  are_free_choices(before.land, spent, drift)
+    and after.board.clocks.bells[..] == replayed(spent, drift)
+}
+
 // Every leader, human or computer, moves through here.
 pub fn Game.play(edit self, move: Move) -> Turn {
   require not @is_over()
   claim terminates
+  claim @board.land == old @board.land
 
   // A refused offer doesn't even cost the turn, and a pass is never refused.
-  claim if fails { self == old self and move is :offer(_) }
+  claim succeeds == is_allowed(old self, move)
+  claim if fails { self == old self }
   claim if succeeds { @turns_taken == old @turns_taken + 1 }
+
+  // The player moves, then the Abbess and then the Squire, whose move ends the season.
+  claim if succeeds {
+    result.leader == (old self).leader()
+      and (result.leader, @leader()) is (:player, :abbess) | (:abbess, :squire) | (:squire, :player)
+      and (result.drift is not none) == (result.leader == :squire)
+  }
+
+  // The turn tells of the move that was made, and the bells change only as it tells.
+  claim if succeeds { tells_of_move(old @board, move, result) }
+  claim if succeeds { tells_of_bells(old @board, result, self) }
 
   // Nothing enters or leaves a purse but its own leader's payment, and the income between seasons.
   claim if succeeds {

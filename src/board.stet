@@ -1,9 +1,9 @@
 // The valley as it stands between moves, and the offers that leaders make in it.
 import ./clocks {
   Bell, Clocks, Spending, Switch, after_spending, after_switch, are_free_choices, is_at_rest,
-  is_true_account, replayed, would_gain,
+  is_true_account, keeps_own_market, replayed, would_gain,
 }
-import ./leaders { Leader, leader_count, seated_at }
+import ./leaders { Leader, are_seats_secure, leader_count, seated_at }
 import ./valley { Valley, VillageId, village_count }
 
 pub data Purse { coins: Size, rights: Size }
@@ -29,7 +29,13 @@ pub type Board {
   // Play never goes on while a village still wants to change.
   claim is_at_rest(@land, @clocks.bells)
 
+  // A seat never changes its time, which blocs, scores and the map all rest on.
+  claim are_seats_secure(@land)
+  claim every leader: Leader { keeps_own_market(@clocks.bells, leader.seat) }
+
 pub fn Board.new(take land: Valley) -> Board {
+  proved require are_seats_secure(land)
+
   var clocks = Clocks.new(Leader.all.map(leader => leader.seat))
   _ = clocks.settle(land)
   Board { land, clocks, purses: [opening_purse; leader_count] }

@@ -1,7 +1,9 @@
 // Which time each village keeps, what that's worth to it, and how it changes its mind.
-import ./valley { Road, Standard, Valley, VillageId, pride, village_count }
+import ./valley {
+  Road, Standard, Valley, VillageId, full_trade, has_rich_market, pride, village_count,
+}
 
-part proofs/settling
+part proofs/markets, proofs/settling
 
 // A village's time, and what it holds for keeping that time. It forfeits those if it switches.
 pub data Bell { standard: Standard, gift: Size = 0, has_market: Bool = false }
@@ -101,8 +103,17 @@ pub spec fn are_free_choices(land: Valley, bells: [Bell], switches: [Switch]) ->
     and not last.to.has_market
 }
 
+// The village rings its own noon, and holds a market right for doing so.
+pub spec fn keeps_own_market(bells: [Bell], village: VillageId) -> Bool {
+  bells.get(village) == Bell { standard: village, has_market: true }
+}
+
 // Every village rings its own noon. Those that are listed hold a market right for doing so.
 pub fn Clocks.new(market_towns: [VillageId]) -> Clocks {
+  claim every village in 0..village_count {
+    result.bells[village] == Bell { standard: village, has_market: market_towns.has(village) }
+  }
+
   var bells = [Bell { standard: 0 }; village_count]
   for village in 0..village_count {
     bells[village] = Bell { standard: village, has_market: market_towns.has(village) }
@@ -197,6 +208,13 @@ pub fn Clocks.settle(edit self, land: Valley) -> List<Switch> {
   claim @bells[..] == replayed(old @bells, result)
   claim are_free_choices(land, old @bells, result)
 
+  // Nothing tips a village whose own market is worth as much as all of its trade.
+  claim every village in 0..village_count {
+    if has_rich_market(land, village) and keeps_own_market(old @bells, village) {
+      keeps_own_market(@bells, village)
+    }
+  }
+
   var switches = List<Switch>()
   loop {
     decreases unrest(land, @bells)
@@ -204,6 +222,7 @@ pub fn Clocks.settle(edit self, land: Valley) -> List<Switch> {
     spec earlier = @bells
     switch = @reconsider(land) else return switches
     proof switching_lowers_unrest(land, earlier, switch.village, switch.to)
+    proof rich_market_is_kept(land, earlier, switch.village, switch.to.standard)
     switches.push(switch)
   }
 }

@@ -1,7 +1,7 @@
 // Turns and seasons, until the railway comes.
 import ./board { Board, Deal, Offer, after_deal, income, is_true_deal, would_be_taken }
 import ./clocks { Switch, after_spending, are_free_choices, replayed }
-import ./leaders { Leader, leader_count }
+import ./leaders { Leader, are_seats_secure, leader_count }
 import ./valley { Valley }
 
 pub const season_count = 6
@@ -15,7 +15,11 @@ pub data Turn { leader: Leader, deal: Deal?, drift: List<Switch>? }
 
 pub type Game { pub readonly board: Board, turns_taken: Int where 0 <= it <= turn_count }
 
-pub fn Game.new(take land: Valley) -> Game { Game { board: Board.new(land), turns_taken: 0 } }
+pub fn Game.new(take land: Valley) -> Game {
+  proved require are_seats_secure(land)
+
+  Game { board: Board.new(land), turns_taken: 0 }
+}
 
 pub fn Game.is_over(self) -> Bool { @turns_taken == turn_count }
 

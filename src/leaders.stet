@@ -1,4 +1,4 @@
-import ./valley { VillageId }
+import ./valley { Valley, VillageId, has_rich_market }
 
 // Each leader's bloc is the villages that keep the time of their seat.
 pub table Leader | title: Str   | seat: VillageId | mark: u8 {
@@ -11,4 +11,9 @@ pub const leader_count = 3
 
 pub fn seated_at(village: VillageId) -> Leader? {
   Leader.all.first_where(leader => leader.seat == village)
+}
+
+// No trade could tempt a seat to give up its leader's market. A game needs a valley like this.
+pub spec fn are_seats_secure(land: Valley) -> Bool {
+  every leader: Leader { has_rich_market(land, leader.seat) }
 }

@@ -1,8 +1,10 @@
 // Lays out a valley from a seed. The villages always stand on the same plots, in staggered rows,
 // and the seed decides their suns, their sizes and their trade.
 import random
-import ./leaders { seated_at }
-import ./valley { Road, Valley, Village, VillageId, pride, village_count }
+import ./leaders { Leader, are_seats_secure, seated_at }
+import ./valley { Road, Valley, Village, VillageId, full_trade, pride, village_count }
+
+part proofs/seats
 
 // Columns run from west to east. Each row uses every other one.
 pub data Plot { name: Text, row: Int, column: Int }
@@ -33,6 +35,8 @@ pub fn plot(village: VillageId) -> Plot {
 }
 
 pub fn new_valley(seed: Int) -> Valley {
+  claim are_seats_secure(result)
+
   var rng = random.new(seed)
 
   // The sun reaches each column two minutes after the one to its east. A column's two villages are
@@ -51,13 +55,24 @@ pub fn new_valley(seed: Int) -> Valley {
 
   var roads = List<Road>()
   for from in 0..village_count {
+    invariant are_seats_lightly_linked(roads, from, from + 1)
+
     for to in from + 1..village_count {
+      invariant are_seats_lightly_linked(roads, from, to)
+
+      proof adjacent_plots_are_near(from, to)
       if not are_adjacent(plot(from), plot(to)) { continue }
 
       // No one road is worth more than the least strain, so the valley starts at rest. With richer
       // roads, the first offer of a game tips nearly every village.
       roads.push(Road { from, to, trade: rng.between(2, pride + 1) })
     }
+  }
+
+  // Six roads are worth less than a seat's market.
+  prove every leader: Leader {
+    full_trade(roads, leader.seat) <= 6 * (pride + 1)
+      and villages[leader.seat].market == seat_market
   }
 
   Valley { villages, roads }

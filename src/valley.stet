@@ -29,6 +29,16 @@ pub fn Road.partner_of(self, village: VillageId) -> VillageId? {
   if @from == village { @to } else if @to == village { @from } else { none }
 }
 
+// The most that these roads could be worth to the village, which is if all of its partners agreed.
+pub spec fn full_trade(roads: [Road], village: VillageId) -> Int {
+  roads.sum(road => if road.from == village or road.to == village { road.trade } else { 0 })
+}
+
+// The village's market is worth at least as much to it as all of its trade.
+pub spec fn has_rich_market(land: Valley, village: VillageId) -> Bool {
+  land.villages[village].market >= full_trade(land.roads, village)
+}
+
 // What a village suffers by ringing noon on this standard.
 pub fn Valley.strain(self, village: VillageId, standard: Standard) -> Int {
   claim if standard == village { result == 0 }

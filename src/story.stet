@@ -72,19 +72,88 @@ fn switch_line(land: Valley, switch: Switch, verb: Str) -> Text {
 // A standard that's still rung somewhere.
 data Survivor { standard: Standard, villages: Int, households: Int }
 
+// The households of those villages before `end` that keep this standard.
+spec fn households_on(board: Board, standard: Standard, end: Int) -> Int {
+  range_list(0, min(end, village_count)).sum(village => {
+    if board.clocks.bells[village].standard == standard {
+      board.land.villages[village].households
+    } else {
+      0
+    }
+  })
+}
+
 // The largest comes first.
 fn survivors(board: Board) -> List<Survivor> {
+  // A standard is listed, once, exactly when some village keeps it.
+  claim every standard in 0..village_count {
+    result.count(survivor => survivor.standard == standard)
+      == if board.clocks.bells.any(bell => bell.standard == standard) { 1 } else { 0 }
+  }
+
+  claim every survivor in result {
+    survivor.villages == board.clocks.bells.count(bell => bell.standard == survivor.standard)
+      and survivor.households == households_on(board, survivor.standard, village_count)
+  }
+
+  claim every at in 1..result.size { result[at - 1].households >= result[at].households }
+
   var all =
     List.filled_by(village_count, standard => Survivor { standard, villages: 0, households: 0 })
   for village, bell in board.clocks.bells {
+    invariant all.size == village_count
+    invariant every standard in 0..village_count {
+      all[standard].standard == standard
+        and all[standard].villages
+          == board.clocks.bells[..village].count(held => held.standard == standard)
+        and all[standard].households == households_on(board, standard, village)
+    }
+
     all[bell.standard].villages += 1
     all[bell.standard].households += board.land.villages[village].households
   }
 
-  all.filter(survivor => survivor.villages > 0).sorted_by(survivor => -survivor.households)
+  rung = all.filter(survivor => survivor.villages > 0)
+  prove every standard in 0..village_count {
+    rung.count(survivor => survivor.standard == standard) == Int(all[standard].villages > 0)
+  } by {
+    count_differs_at(
+      all,
+      standard,
+      survivor => survivor.villages > 0 and survivor.standard == standard,
+      _ => false,
+    )
+  }
+
+  rung.sorted_by(survivor => -survivor.households)
+}
+
+spec fn is_sole_winner(board: Board, leader: Leader) -> Bool {
+  every other: Leader {
+    other == leader or board.households(other) < board.households(leader)
+  }
 }
 
 pub fn ending(game: Game) -> List<Text> {
+  proved require game.is_over()
+
+  // The last words name whoever has more households than anyone else, or say that nobody has.
+  claim result.last() is some(words)
+    and words.ends_with(
+      if is_sole_winner(game.board, :player) {
+        ". You win!"
+      } else if is_sole_winner(game.board, :abbess) {
+        ". The Abbess wins."
+      } else if is_sole_winner(game.board, :squire) {
+        ". The Squire wins."
+      } else {
+        ". It's a tie."
+      }
+    )
+
+  // The map is of the valley as the game left it.
+  claim result.has(map.draw(game.board))
+
   land = game.board.land
   survived = survivors(game.board)
   var rows: List<List<Text>> = [["Standard", "Noon", "Leader", "Villages", "Households"]]

@@ -46,3 +46,42 @@ test "the survivors are the standards that are still rung" (seed: Int) {
     }
   }
 }
+
+test "the ending shows the final map, and the most households win, not the most villages" {
+  var game = Game.new(survey.new_valley(7))
+  _ = game.play(:offer(Offer { village: 6, coins: 6 }))
+  _ = game.play(:offer(Offer { village: 10, coins: 1 }))
+  _ = game.play(:offer(Offer { village: 16, coins: 6 }))
+  while not game.is_over() { _ = game.play(:pass) }
+  expect ending(game).join("\n").lines() == [
+    "=== The railway arrives ===",
+    "",
+    `  Alder   - 6 -   Brill   - 3 - ##CORVE##===5===#Dunmow## - 6 -   Elham`,
+    `  12:08           12:04         ##12:00##       ##12:00##         11:53`,
+    `       \         /     \         /     \\       //     \         /`,
+    `         6     4         2     2         5     5         5     5`,
+    `        ++Fenny++===6===++Garth++ - 5 - ##Hythe## - 4 -   Ickle`,
+    `        ++12:06++       ++12:06++       ##12:00##         11:55`,
+    `        //     \\       //     \        //     \         /     \`,
+    `       3         6     6         2     6         6     2         4`,
+    `++Jevon++===6===+Kersey++ - 3 - ##Lydd### - 3 - ~Marden~~ - 2 -  Nunney`,
+    `++12:06++       ++12:06++       ##12:00##       ~~11:54~~         11:52`,
+    `       \\       //     \\        /     \        //     \\        /`,
+    `         5     6         6     3         5     5         3     3`,
+    `        ++ORTON++===4===++Pluck++ - 5 - ~Quarley~===5===~~RIPE~~~`,
+    `        ++12:06++       ++12:06++       ~~11:54~~       ~~11:54~~`,
+    "",
+    "Of the valley's 18 noons, 8 survived:",
+    "Standard     Noon   Leader        Villages  Households",
+    "Corve time   12:00  # You                4          15",
+    "Orton time   12:06  + The Abbess         6          14",
+    "Ripe time    11:54  ~ The Squire         3           8",
+    "Nunney time  11:52                       1           5",
+    "Brill time   12:04                       1           4",
+    "Elham time   11:53                       1           3",
+    "Ickle time   11:55                       1           2",
+    "Alder time   12:08                       1           1",
+    "",
+    "The timetable is printed in Corve time. You win!",
+  ]
+}

@@ -194,6 +194,14 @@ pub fn Board.collect_income(edit self) {
 // How things would stand if the railway came now, with nothing but trade and market rights to hold
 // each bloc together.
 pub fn Board.without_gifts(self) -> Board {
+  claim result.land == @land and result.purses == @purses
+
+  // The gifts are gone, and each village that then changed its time did so by its own free choice.
+  spec spent = after_spending(@clocks.bells, :all_of_it)
+  claim any drift: [Switch] {
+    are_free_choices(@land, spent, drift) and result.clocks.bells[..] == replayed(spent, drift)
+  }
+
   var board = copy self
   _ = board.spend_gifts(:all_of_it)
   board

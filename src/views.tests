@@ -1,4 +1,7 @@
+import ./game { Game }
+import ./rivals
 import ./samples { valley_with }
+import ./survey
 
 // Village 3 costs 4 coins, and tips village 4, which then helps to hold it.
 fn sample() -> Board {
@@ -22,6 +25,29 @@ test "the tables show each leader's standing and each neighbor's price" {
   expect neighbors_table(Board.new(valley_with([]))) == "You have no neighbor left to bargain with."
 }
 
+test "the neighbors' table shows a rival's time, and no price with a right once none is left" {
+  var land = valley_with([(2, 0, 4), (2, 1, 4), (2, 12, 1), (12, 14, 4)])
+  land.villages[12].households = 5
+  var board = Board.new(land)
+  _ = board.make_offer(:abbess, Offer { village: 12, coins: 4 })
+  _ = board.make_offer(:player, Offer { village: 0, has_right: true })
+  _ = board.make_offer(:player, Offer { village: 1, has_right: true })
+  expect neighbors_table(board).lines()
+    == ["Neighbor  Keeps     Households  Price", "V12       V14 time           5     16"]
+  expect preview(board, Offer { village: 12, has_right: true })
+    == ["You have no market right left to give."]
+}
+
+test "a seat's accounts show the market that holds it" {
+  expect accounts(sample(), 14).join("\n").lines() == [
+    "V14 has 1 household, and its sun is highest at 12:14.",
+    "It's a leader's seat, and has that leader's own market.",
+    "                      Trade  Strain  Gift  Market  Benefit",
+    "keeping its own noon      0       0     0      50       50",
+    "or on V3 time             1     -16     0       0      -15",
+  ]
+}
+
 test "a village's accounts add up to its benefit on each time in reach" {
   var board = sample()
   _ = board.make_offer(:player, Offer { village: 3, coins: 2, has_right: true })
@@ -42,6 +68,37 @@ test "a preview shows who would follow" {
     "  V4 tips from its own noon to V2 time (benefit 0 -> 1).",
     "You'd have 3 households, or 3 without gifts.",
   ]
+}
+
+test "a preview's figure without gifts leaves out every village that only coins would hold" {
+  // Village 1 would stay for half of this gift, but not for none of it.
+  expect preview(sample(), Offer { village: 1, coins: 10 }).last()
+    == "You'd have 2 households, or 1 without gifts."
+}
+
+test "a preview's figure without gifts counts a village that a market right would hold" {
+  board = Board.new(valley_with([(2, 3, 3)]))
+  expect preview(board, Offer { village: 3, has_right: true }) == [
+    "If you paid V3 a market right:",
+    "  V3 turns from its own noon to V2 time (benefit 0 -> 1).",
+    "You'd have 2 households, or 2 without gifts.",
+  ]
+}
+
+test "a preview tells what the offer then does, and what's left if the railway comes" (seed: Int) {
+  var game = Game.new(survey.new_valley(seed))
+  while not game.is_last_season() { _ = game.play(rivals.choose_move(game)) }
+  for village in game.board.neighbors(:player) {
+    offer = Offer { village, coins: game.board.purse(:player).coins }
+    var played = copy game
+    turn = played.play(:offer(offer)) catch _ { continue }
+    told = story.turn(played, turn)
+    now = played.board.households(:player)
+    while not played.is_over() { _ = played.play(:pass) }
+    last = played.board.households(:player)
+    expect preview(game.board, offer)[1..]
+      == told[1..] + ["You'd have {now} households, or {last} without gifts."]
+  }
 }
 
 test "a refusal says why" {

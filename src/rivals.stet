@@ -1,13 +1,16 @@
 // How a computer leader chooses a move. It looks for tipping points by trying each offer that it
 // can afford on a copy of the board, and watching who follows.
-import ./board { Board, Offer }
-import ./game { Game, Move, season_count }
+import ./board { Board, Offer, would_be_taken }
+import ./game { Game, Move, is_allowed, season_count }
 import ./leaders { Leader }
 
 // The coins that a leader would give for one more market right.
 const coins_per_right = 12
 
 pub fn choose_move(game: Game) -> Move {
+  // A computer leader's move is never refused, so the game can't stop on its turn.
+  claim is_allowed(game, result)
+
   leader = game.leader()
   seasons_to_come = season_count - 1 - game.seasons_past()
   var best = Move.pass, best_value = outlook(game.board, leader)
@@ -27,6 +30,8 @@ pub fn choose_move(game: Game) -> Move {
 // The cheapest offers that each neighbor would take. In the last season there's nothing to save
 // for, and a larger gift is harder to outbid, so each is for the whole purse.
 fn affordable_offers(game: Game) -> List<Offer> {
+  claim every offer in result { would_be_taken(game.board, game.leader(), offer) }
+
   leader = game.leader()
   purse = game.board.purse(leader)
   var offers = List<Offer>()

@@ -55,22 +55,46 @@ fn model_benefit(land: Valley, bells: [Bell], village: VillageId, bell: Bell) ->
   total
 }
 
-fn replay(land: Valley, edit bells: List<Bell>, switches: [Switch]) {
-  for switch in switches {
-    held = bells[switch.village]
-    expect switch.from == held.standard
-    expect switch.before == model_benefit(land, bells, switch.village, held)
-    expect switch.after == model_benefit(land, bells, switch.village, switch.to)
-    expect switch.after > switch.before
-    bells[switch.village] = switch.to
+fn model_switch(land: Valley, bells: [Bell], village: VillageId, to: Bell) -> Switch {
+  held = bells[village]
+  before = model_benefit(land, bells, village, held)
+  Switch {
+    village,
+    from: held.standard,
+    to,
+    before,
+    after: model_benefit(land, bells, village, to),
   }
+}
 
+// Of all the switches that would gain, the next is the first village's by name. Of those it's the
+// best, and of equals the first time by name.
+fn model_next_switch(land: Valley, bells: [Bell]) -> Switch? {
+  var gains = List<Switch>()
   for village in 0..village_count {
-    now = model_benefit(land, bells, village, bells[village])
     for standard in 0..village_count {
-      expect model_benefit(land, bells, village, Bell { standard }) <= now
+      switch = model_switch(land, bells, village, Bell { standard })
+      if switch.after > switch.before { gains.push(switch) }
     }
   }
+
+  gains.min_by(switch => {
+    (
+      land.villages[switch.village].name[..],
+      -switch.after,
+      land.villages[switch.to.standard].name[..],
+    )
+  })
+}
+
+fn model_settle(land: Valley, edit bells: List<Bell>) -> List<Switch> {
+  var switches = List<Switch>()
+  while model_next_switch(land, bells) is some(switch) {
+    bells[switch.village] = switch.to
+    switches.push(switch)
+  }
+
+  switches
 }
 
 // Bids around the price, so that many offers are taken and many are only just refused.
@@ -91,13 +115,22 @@ test "the turns tell the whole story of a game, and no seat is lost" (seed: Int,
     move = if bids.get(next) is some(bid) { game.move_for(bid) } else { Move.pass }
     next += 1
     turn = game.play(move) catch _ { continue }
-    if turn.deal is some(deal) { replay(land, edit bells, [deal.accepted] + deal.tipped) }
+    if move is :offer(offer) {
+      paid = Bell { standard: turn.leader.seat, gift: offer.coins, has_market: offer.has_right }
+      accepted = model_switch(land, bells, offer.village, paid)
+      expect accepted.after > accepted.before
+      bells[offer.village] = paid
+      expect turn.deal == Deal { offer, accepted, tipped: model_settle(land, edit bells) }
+    } else {
+      expect turn.deal is none
+    }
+
     if turn.drift is some(drift) {
       for edit bell in bells {
         bell.gift = if game.is_over() { 0 } else { bell.gift / 2 }
       }
 
-      replay(land, edit bells, drift)
+      expect drift == model_settle(land, edit bells)
     }
 
     expect bells[..] == game.board.clocks.bells[..]

@@ -1,5 +1,8 @@
 // These tests run the real main on a simulated machine.
 import server/scenarios { becomes_true, run_command, start_command }
+import ./audit
+import ./board { Offer }
+import ./valley { VillageId }
 
 fn with_game(scene: fn()) { scenarios.run(main, autostart: false, scene) }
 
@@ -19,6 +22,40 @@ test "a player who only passes loses" with scenarios {
   })
 }
 
+type Coins = Int where 0 <= it <= 20
+
+// An offer as it's typed. Many are refused, and the player then goes on to the next.
+data Bid { village: VillageId, coins: Coins?, has_right: Bool }
+
+fn Bid.line(self) -> Text {
+  coins = @coins.map(count => " {count}") else ""
+  "offer {survey.plot(@village).name}{coins}{if @has_right { " right" } else { "" }}\n"
+}
+
+fn audit_game(seed: Int, offers: Str) -> Text {
+  outcome = run_command("--seed {seed}", input: offers + "pass\n".repeat(6))
+  expect outcome.exit_code == 0 and outcome.stderr == ""
+  audit.check_game(survey.new_valley(seed), outcome.stdout)
+  outcome.stdout
+}
+
+test "every map, score and verdict is what the story told" (seed: Int, bids: [Bid; 40])
+    with scenarios {
+  with_game(() => { _ = audit_game(seed, bids.map(bid => bid.line()).join("")) })
+}
+
+test "any of the leaders can win, or they can tie" with scenarios {
+  (seed, offers, verdict) = each(
+    (35, "offer brill\noffer lydd right\noffer marden right\n", "Corve time. You win!"),
+    (2, "", "Orton time. The Abbess wins."),
+    (1, "", "Ripe time. The Squire wins."),
+    (38, "", "Orton time and Ripe time. It's a tie."),
+  )
+  with_game(() => {
+    expect audit_game(seed, offers).ends_with("The timetable is printed in {verdict}\n")
+  })
+}
+
 test "an accepted offer tips its partners, and comes out of the purse" with scenarios {
   with_game(() => {
     printed = transcript("offer garth 9\n")
@@ -35,6 +72,51 @@ test "nothing but an accepted offer or a pass changes the game" with scenarios {
     idle = "help\nmap\nlook g\ntry h\noffer g 5\noffer g 11\noffer ripe\noffer alder\n\nnonsense\n"
     expect transcript(idle + moves).cut_text("You paid").1
       == transcript(moves).cut_text("You paid").1
+  })
+}
+
+test "map, look, try and a refusal all answer about the game as it stands" with scenarios {
+  // In the second season, only what's left of its gift holds Garth.
+  var game = Game.new(survey.new_valley(7))
+  _ = game.play(:offer(Offer { village: 6, coins: 10 }))
+  while game.leader() != :player { _ = game.play(rivals.choose_move(game)) }
+  expect game.board.households(:player) != game.board.without_gifts().households(:player)
+
+  (command, answer) = each(
+    ("map", views.situation(game.board).join("\n")),
+    ("look garth", views.accounts(game.board, 6).join("\n")),
+    ("try marden 2", views.preview(game.board, Offer { village: 12, coins: 2 }).join("\n")),
+    ("offer garth", "Garth already keeps your time."),
+    ("help", help.rules()),
+  )
+  with_game(() => {
+    expect transcript("offer garth 10\n{command}\n").split_text(help.prompt).get(2)
+      == "\n{answer}\n\n"
+  })
+}
+
+test "the computer leaders play the moves that they choose, to the end" with scenarios {
+  var game = Game.new(survey.new_valley(7))
+  while not game.is_over() {
+    _ = game.play(if game.leader() == :player { :pass } else { rivals.choose_move(game) })
+  }
+
+  with_game(() => {
+    expect transcript("pass\n".repeat(6)).ends_with(story.ending(game).join("\n") + "\n")
+  })
+}
+
+test "the seasons are counted off in order" with scenarios {
+  with_game(() => {
+    expect transcript("pass\n".repeat(6)).lines().filter(line => line.starts_with("=== ")) == [
+      "=== Spring 1846, season 1 of 6 ===",
+      "=== Summer 1846, season 2 of 6 ===",
+      "=== Autumn 1846, season 3 of 6 ===",
+      "=== Winter 1846, season 4 of 6 ===",
+      "=== Spring 1847, season 5 of 6 ===",
+      "=== Summer 1847, season 6 of 6 ===",
+      "=== The railway arrives ===",
+    ]
   })
 }
 

@@ -17,6 +17,10 @@ pub type Game { pub readonly board: Board, turns_taken: Int where 0 <= it <= tur
 
 pub fn Game.new(take land: Valley) -> Game {
   proved require are_seats_secure(land)
+  claim result.leader() == :player and not result.is_over()
+
+  // Nobody starts with more than anyone else.
+  claim every leader: Leader { result.board.purse(leader) == result.board.purse(:player) }
 
   Game { board: Board.new(land), turns_taken: 0 }
 }

@@ -6,7 +6,4 @@ proof fn rich_market_is_kept(land: Valley, bells: [Bell], village: VillageId, st
   claim if has_rich_market(land, village) and keeps_own_market(bells, village) {
     not would_gain(land, bells, village, Bell { standard })
   }
-
-  prove land.roads.sum(road => trade_along(road, bells, village, standard))
-    <= full_trade(land.roads, village)
 }

@@ -36,18 +36,41 @@ spent them, so use them to tip a cluster that will hold itself.
 
 - A village switches only when its own benefit, including payments, strictly improves. That covers
   taking an offer, following others, and drifting away at a season's end.
-- Villages reconsider one at a time, that always ends, and then none wants to change.
+- Villages reconsider one at a time, that always ends, and then none wants to change. The first
+  village that wants to switch goes next, and takes its best time, or the first of equals.
 - An accepted payment leaves the offering leader's purse once and in full, and the village gets all
-  of it. Nothing else enters or leaves a purse, apart from the income between seasons.
+  of it. The purses start equal, and nothing else enters or leaves one, apart from the income between
+  seasons.
 - A neighbor takes an offer exactly when the leader can pay it and the village gains by it. Its
   price is the fewest coins that it would gain by. A refused offer changes nothing, not even the turn.
-- The winners are the leaders with the most households on their time.
+- You move first, then the Abbess, then the Squire, whose move ends the season. Half of each gift is
+  then spent, or all of it at the end of the game.
+- The bells change only as the record of each turn says, and that record is true: who paid what,
+  which time each village left, and its benefit before and after.
+- A seat never changes its time, whatever the seed.
+- The move that a computer leader chooses is never refused.
+- The valley "without gifts" is what the villages would freely settle on if every gift were spent.
+- The winners are the leaders with the most households on their time. The ending comes only once the
+  game is over, and its last words name the winner, or say that it's a tie. Its map is drawn from the
+  final bells. Its list of survivors has each time that's still kept, once, with the right villages
+  and households, and the most households first.
 
-These hold for the computer's moves as they do for yours.
+The rules of play hold for the computer's moves as they do for yours. Settling and playing a move are
+proved to end, but nothing is proved never to panic: indexes and arithmetic that the compiler can't
+prove safe are checked at run time.
 
-## What's only tested
+## Where the proofs stop, and what's only tested
 
-Reading commands, and all that's printed: the map, the tables and the story. Also the valley's
-layout, the order of turns, how much of a gift is spent when, that a seat never changes its time, and
-that computer leaders find tipping points. That their offers are accepted is tested, and checked at
-run time. Random games are compared with a slow model of the rules.
+- **What's printed.** Apart from the ending's last words, the proofs stop before a record or a number
+  is turned into text. Drawing the map, the tables' columns, the story and the figures in `try` and
+  `look` are only tested. One test follows whole games by their printed story, and checks each map,
+  score, purse and verdict against it. Another compares `try` with really making the offer.
+- **Reading commands,** and that each one reaches the game that's being played.
+- **The valley's layout.** That includes that its villages are listed in alphabetical order, which is
+  what "first" means above, and that each starts on its own noon.
+- **The numbers in the rules:** six seasons, the opening purse, the income, and the 5 that it costs a
+  village to give up its own noon. The proofs take these from the code.
+- **The computer's judgment:** that it finds tipping points, prefers a bloc that would hold without
+  gifts, and weighs what it pays.
+
+Random games are also compared, switch by switch, with a slow model of the rules.

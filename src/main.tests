@@ -56,6 +56,18 @@ test "any of the leaders can win, or they can tie" with scenarios {
   })
 }
 
+test "the Squire doesn't throw the game away with the last move" with scenarios {
+  (seed, offers) = each(
+    // He wins by passing. Buying Lydd would break up Corve's bloc, and hand most of it to Orton.
+    (1083, "o hythe\no quarley right\no hythe right\no lydd\no quarley\no quarley 10\n"),
+    // He wins by buying Elham, which stays. Quarley is larger, but would leave with its gift spent.
+    (236, ""),
+  )
+  with_game(() => {
+    expect audit_game(seed, offers).ends_with(" The Squire wins.\n")
+  })
+}
+
 test "an accepted offer tips its partners, and comes out of the purse" with scenarios {
   with_game(() => {
     printed = transcript("offer garth 9\n")

@@ -32,6 +32,8 @@ pub fn Game.seasons_past(self) -> Int { @turns_taken / leader_count }
 
 pub fn Game.is_last_season(self) -> Bool { @seasons_past() == season_count - 1 }
 
+pub fn Game.is_last_turn(self) -> Bool { @turns_taken == turn_count - 1 }
+
 // Whose turn it is.
 pub fn Game.leader(self) -> Leader { Leader.all[@turns_taken % leader_count] }
 
@@ -65,6 +67,7 @@ pub fn Game.play(edit self, move: Move) -> Turn {
   claim succeeds == is_allowed(old self, move)
   claim if fails { self == old self }
   claim if succeeds { @turns_taken == old @turns_taken + 1 }
+  claim if succeeds { @is_over() == (old self).is_last_turn() }
 
   // The player moves, then the Abbess and then the Squire, whose move ends the season.
   claim if succeeds {
@@ -111,12 +114,27 @@ pub fn Game.play(edit self, move: Move) -> Turn {
   Turn { leader, deal, drift: @board.spend_gifts(:half) }
 }
 
+// The game as it would stand after this move, which has to be one that's allowed.
+pub fn Game.after(self, move: Move) -> Game {
+  var game = copy self
+  _ = game.play(move) catch _ { panic("only a move that's allowed is tried") }
+  game
+}
+
+// Nobody has more households than this leader.
+pub spec fn is_winner(board: Board, leader: Leader) -> Bool {
+  every other: Leader { board.households(other) <= board.households(leader) }
+}
+
+pub spec fn is_sole_winner(board: Board, leader: Leader) -> Bool {
+  every other: Leader {
+    other == leader or board.households(other) < board.households(leader)
+  }
+}
+
 // The leaders with the most households on their time.
 pub fn Game.winners(self) -> List<Leader> {
-  claim every leader: Leader {
-    result.has(leader)
-      == every other: Leader { @board.households(other) <= @board.households(leader) }
-  }
+  claim every leader: Leader { result.has(leader) == is_winner(@board, leader) }
 
   Leader.all.filter(leader => {
     Leader.all.all(other => @board.households(other) <= @board.households(leader))

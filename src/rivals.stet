@@ -1,15 +1,29 @@
 // How a computer leader chooses a move. It looks for tipping points by trying each offer that it
 // can afford on a copy of the board, and watching who follows.
 import ./board { Board, Offer, would_be_taken }
-import ./game { Game, Move, is_allowed, season_count }
+import ./game { Game, Move, is_allowed, is_sole_winner, is_winner, season_count }
 import ./leaders { Leader }
 
 // The coins that a leader would give for one more market right.
 const coins_per_right = 12
 
+spec fn ends_no_worse(chosen: Board, other: Board, leader: Leader) -> Bool {
+  (if is_sole_winner(other, leader) { is_sole_winner(chosen, leader) })
+    and (if is_winner(other, leader) { is_winner(chosen, leader) })
+}
+
 pub fn choose_move(game: Game) -> Move {
   // A computer leader's move is never refused, so the game can't stop on its turn.
   claim is_allowed(game, result)
+
+  // Whoever moves last wins if any move would win, and otherwise ties if any move would tie.
+  claim every move: Move {
+    if game.is_last_turn() and is_allowed(game, move) {
+      if game.after(result) returns chosen and game.after(move) returns other {
+        ends_no_worse(chosen.board, other.board, game.leader())
+      }
+    }
+  }
 
   leader = game.leader()
   seasons_to_come = season_count - 1 - game.seasons_past()

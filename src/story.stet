@@ -2,7 +2,7 @@
 import unicode
 import ./board { Board, Deal, Offer, income }
 import ./clocks { Switch }
-import ./game { Game, Turn, season_count }
+import ./game { Game, Turn, is_sole_winner, season_count }
 import ./leaders { Leader, seated_at }
 import ./map
 import ./valley { Standard, Valley, VillageId, village_count }
@@ -126,12 +126,6 @@ fn survivors(board: Board) -> List<Survivor> {
   }
 
   rung.sorted_by(survivor => -survivor.households)
-}
-
-spec fn is_sole_winner(board: Board, leader: Leader) -> Bool {
-  every other: Leader {
-    other == leader or board.households(other) < board.households(leader)
-  }
 }
 
 pub fn ending(game: Game) -> List<Text> {

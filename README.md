@@ -48,7 +48,8 @@ spent them, so use them to tip a cluster that will hold itself.
 - The bells change only as the record of each turn says, and that record is true: who paid what,
   which time each village left, and its benefit before and after.
 - A seat never changes its time, whatever the seed.
-- The move that a computer leader chooses is never refused.
+- The move that a computer leader chooses is never refused. With the game's last move, the Squire
+  wins if any move would win, and otherwise ties if any move would tie.
 - The valley "without gifts" is what the villages would freely settle on if every gift were spent.
 - The winners are the leaders with the most households on their time. The ending comes only once the
   game is over, and its last words name the winner, or say that it's a tie. Its map is drawn from the
@@ -70,7 +71,7 @@ prove safe are checked at run time.
   what "first" means above, and that each starts on its own noon.
 - **The numbers in the rules:** six seasons, the opening purse, the income, and the 5 that it costs a
   village to give up its own noon. The proofs take these from the code.
-- **The computer's judgment:** that it finds tipping points, prefers a bloc that would hold without
-  gifts, and weighs what it pays.
+- **The computer's judgment before the last move:** that it finds tipping points, prefers a bloc that
+  would hold without gifts, and weighs what it pays.
 
 Random games are also compared, switch by switch, with a slow model of the rules.

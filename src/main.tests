@@ -68,6 +68,10 @@ test "the Squire doesn't throw the game away with the last move" with scenarios 
   })
 }
 
+test "the Squire takes a tie if no last move would win" with scenarios {
+  with_game(() => { expect audit_game(1043, "").ends_with(" It's a tie.\n") })
+}
+
 test "an accepted offer tips its partners, and comes out of the purse" with scenarios {
   with_game(() => {
     printed = transcript("offer garth 9\n")

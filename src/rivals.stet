@@ -3,6 +3,7 @@
 import ./board { Board, Offer, would_be_taken }
 import ./game { Game, Move, is_allowed, is_sole_winner, is_winner, season_count }
 import ./leaders { Leader }
+import ./valley { VillageId, village_count }
 
 // The coins that a leader would give for one more market right.
 const coins_per_right = 12
@@ -24,6 +25,86 @@ pub fn choose_move(game: Game) -> Move {
       }
     }
   }
+
+  promising = most_promising(game)
+  if game.is_last_turn() { last_move(game, promising) } else { promising }
+}
+
+// Nothing follows the last move, so there's no need to guess: each move is played to the end. The
+// leader keeps to the promising one unless another would end better.
+fn last_move(game: Game, promising: Move) -> Move {
+  proved require is_allowed(game, promising)
+  claim is_allowed(game, result)
+  claim every move: Move {
+    if is_allowed(game, move) { outcome(game, move) <= outcome(game, result) }
+  }
+
+  var best = promising
+  moves = allowed_moves(game)
+  for at, move in moves {
+    invariant every tried in moves[..at] { outcome(game, tried) <= outcome(game, best) }
+
+    if outcome(game, move) > outcome(game, best) { best = move }
+  }
+
+  best
+}
+
+// Whether the move would leave its leader ahead (1), level (0) or behind (-1).
+fn outcome(game: Game, move: Move) -> Int {
+  claim (result > 0) == is_sole_winner(game.after(move).board, game.leader())
+  claim (result >= 0) == is_winner(game.after(move).board, game.leader())
+
+  board = game.after(move).board
+  (board.households(game.leader()) - strongest_rival(board, game.leader())).sign()
+}
+
+fn allowed_moves(game: Game) -> List<Move> {
+  claim every move: Move { result.has(move) == is_allowed(game, move) }
+
+  var moves: List<Move> = [:pass]
+  for village in 0..village_count {
+    for has_right in [false, true] {
+      moves.append(offers_to(game.board, game.leader(), village, has_right))
+    }
+  }
+
+  moves
+}
+
+fn offers_to(board: Board, leader: Leader, village: VillageId, has_right: Bool) -> List<Move> {
+  claim every move: Move {
+    result.has(move)
+      == (move is :offer(offer)
+        and offer.village == village
+        and offer.has_right == has_right
+        and would_be_taken(board, leader, offer))
+  }
+
+  purse = board.purse(leader)
+  var moves = List<Move>()
+  if board.obstacle(leader, village) is not none or (has_right and purse.rights == 0) {
+    return moves
+  }
+
+  price = board.price(leader, village, has_right)
+  for coins in price..purse.coins + 1 {
+    invariant every move: Move {
+      moves.has(move)
+        == (move is :offer(offer)
+          and offer.village == village
+          and offer.has_right == has_right
+          and price <= offer.coins < coins)
+    }
+
+    moves.push(:offer(Offer { village, coins, has_right }))
+  }
+
+  moves
+}
+
+fn most_promising(game: Game) -> Move {
+  claim is_allowed(game, result)
 
   leader = game.leader()
   seasons_to_come = season_count - 1 - game.seasons_past()
@@ -68,12 +149,15 @@ fn outlook(board: Board, leader: Leader) -> Int {
 
 // A leader mostly wants households, but would also like to see the strongest rival lose some.
 fn standing(board: Board, leader: Leader) -> Int {
-  var strongest_rival = 0
+  3 * board.households(leader) - strongest_rival(board, leader)
+}
+
+// The most households that any other leader has.
+fn strongest_rival(board: Board, leader: Leader) -> Int {
+  var most = 0
   for rival in Leader.all {
-    if rival != leader {
-      strongest_rival = max(strongest_rival, board.households(rival))
-    }
+    if rival != leader { most = max(most, board.households(rival)) }
   }
 
-  3 * board.households(leader) - strongest_rival
+  most
 }

@@ -16,6 +16,14 @@ test "an offer that names no coins is for the price" {
   expect read_line("offer garth right") == :offer(Offer { village: 6, coins: 1, has_right: true })
 }
 
+test "a market right can be given by its first letter" {
+  expect read_line("o g r") == read_line("offer garth right")
+  expect read_line(each("o g 3 r", "o g r 3")) == read_line("offer garth 3 right")
+
+  // In a village's place, the letter is still Ripe.
+  expect read_line("t r 3 r") == :preview(Offer { village: 17, coins: 3, has_right: true })
+}
+
 test "the other commands" {
   expect read_line("look r") == :look(17)
   expect ["map", "pass", "help", "quit"].map(read_line) == [:map, :pass, :help, :quit]

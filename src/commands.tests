@@ -1,3 +1,4 @@
+import ./help
 import ./survey
 
 fn read_line(line: Str) -> Command { parse(Board.new(survey.new_valley(7)), line) }
@@ -27,6 +28,27 @@ test "a market right can be given by its first letter" {
 test "the other commands" {
   expect read_line("look r") == :look(17)
   expect ["map", "pass", "help", "quit"].map(read_line) == [:map, :pass, :help, :quit]
+}
+
+// The commands that the help lists, each as it would be typed.
+fn help_examples() -> List<Text> {
+  (_, some(listing)) = help.rules().cut_text("Each season") else panic("the help has no commands")
+  listing.lines().filter_map(line => line.strip_prefix("  ").map(row => "{row.cut_text("  ").0}"))
+}
+
+test "each word in the help's commands can be cut to its first letter, unless the help says not" {
+  examples = help_examples()
+  expect examples.size >= 9
+  var spelled_out = List<Text>()
+  for example in examples {
+    command = read_line(example)
+    for word in example.words() {
+      is_same = (read_line(example.replace(word, word[..1])) == command) catch _ { false }
+      if not is_same { spelled_out.push_unique(word) }
+    }
+  }
+
+  expect spelled_out.filter(word => not help.rules().contains("spell out {word}")) == []
 }
 
 test "a slip is never taken for a move" {

@@ -32,6 +32,6 @@
 - After each change, the first village in the alphabet that wants to switch goes next. It takes the
   time that's best for it, or of equals, the first in the alphabet. On a tie with its own, it stays.
 - Leaders who tie for the most households share the win.
-- Commands ignore case. A village's name can be cut short, and so can a command, to its first letter,
-  apart from `quit`.
+- Commands ignore case. A village's name can be cut short anywhere. A command, or the word `right`,
+  is typed in full or as its first letter, and `quit` only in full.
 - If the input ends, the game stops as it does for `quit`, with exit code 0. Games aren't saved.

@@ -36,8 +36,12 @@ fn parse_offer(board: Board, words: [Str]) -> Offer {
   village = parse_village(board.land, name)
   match words[1..] {
     [] => Offer { village, coins: board.price(:player, village, false) }
-    ["right"] => Offer { village, coins: board.price(:player, village, true), has_right: true }
-    [coins, "right"] | ["right", coins] => Offer {
+    ["right" | "r"] => Offer {
+      village,
+      coins: board.price(:player, village, true),
+      has_right: true,
+    }
+    [coins, "right" | "r"] | ["right" | "r", coins] => Offer {
       village,
       coins: parse_coins(coins),
       has_right: true,

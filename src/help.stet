@@ -38,6 +38,7 @@ pub fn rules() -> Text {
       map                  see the map and the prices again
       pass                 save your coins this season
       quit                 leave the game
-    First letters will do, as in "o g 9". A refused offer doesn't cost your turn.
+    First letters will do, as in "o g 3 r", but you have to spell out quit.
+    A refused offer doesn't cost your turn.
     """
 }

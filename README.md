@@ -44,7 +44,7 @@ spent them, so use them to tip a cluster that will hold itself.
 - A neighbor takes an offer exactly when the leader can pay it and the village gains by it. Its
   price is the fewest coins that it would gain by. A refused offer changes nothing, not even the turn.
 - You move first, then the Abbess, then the Squire, whose move ends the season. Half of each gift is
-  then spent, or all of it at the end of the game.
+  then spent, and no gift outlasts the game.
 - The bells change only as the record of each turn says, and that record is true: who paid what,
   which time each village left, and its benefit before and after.
 - A seat never changes its time, whatever the seed.

@@ -177,6 +177,10 @@ pub fn Board.spend_gifts(edit self, spending: Spending) -> List<Switch> {
   spec spent = after_spending(old @clocks.bells, spending)
   claim are_free_choices(@land, spent, result) and @clocks.bells[..] == replayed(spent, result)
 
+  claim if spending is :all_of_it {
+    every bell in @clocks.bells { bell.gift == 0 }
+  }
+
   @clocks.spend_gifts(spending)
   @clocks.settle(@land)
 }

@@ -208,6 +208,9 @@ pub fn Clocks.settle(edit self, land: Valley) -> List<Switch> {
   claim @bells[..] == replayed(old @bells, result)
   claim are_free_choices(land, old @bells, result)
 
+  // Nobody is paid for following others.
+  claim every village in 0..village_count { @bells[village].gift <= (old @bells)[village].gift }
+
   // Nothing tips a village whose own market is worth as much as all of its trade.
   claim every village in 0..village_count {
     if has_rich_market(land, village) and keeps_own_market(old @bells, village) {

@@ -76,6 +76,11 @@ pub fn Game.play(edit self, move: Move) -> Turn {
       and (result.drift is not none) == (result.leader == :squire)
   }
 
+  // No gift outlasts the game, so coins alone can't hold a village when the households are counted.
+  claim if succeeds and @is_over() {
+    every bell in @board.clocks.bells { bell.gift == 0 }
+  }
+
   // The turn tells of the move that was made, and the bells change only as it tells.
   claim if succeeds { tells_of_move(old @board, move, result) }
   claim if succeeds { tells_of_bells(old @board, result, self) }

@@ -145,6 +145,16 @@ pub fn ending(game: Game) -> List<Text> {
       }
     )
 
+  // The timetable is in the winner's own time.
+  claim every leader: Leader {
+    if is_sole_winner(game.board, leader) {
+      result.last() is some(words)
+        and words.starts_with(
+          "The timetable is printed in {game.board.land.villages[leader.seat].name} time."
+        )
+    }
+  }
+
   // The map is of the valley as the game left it.
   claim result.has(map.draw(game.board))
 

@@ -121,6 +121,14 @@ pub fn Game.play(edit self, move: Move) -> Turn {
 
 // The game as it would stand after this move, which has to be one that's allowed.
 pub fn Game.after(self, move: Move) -> Game {
+  claim result.is_over() == @is_last_turn() and result.board.land == @board.land
+  claim any turn: Turn {
+    turn.leader == @leader()
+      and (turn.drift is not none) == (turn.leader == :squire)
+      and tells_of_move(@board, move, turn)
+      and tells_of_bells(@board, turn, result)
+  }
+
   var game = copy self
   _ = game.play(move) catch _ { panic("only a move that's allowed is tried") }
   game

@@ -50,11 +50,13 @@ spent them, so use them to tip a cluster that will hold itself.
 - A seat never changes its time, whatever the seed.
 - The move that a computer leader chooses is never refused. With the game's last move, the Squire
   wins if any move would win, and otherwise ties if any move would tie.
-- The valley "without gifts" is what the villages would freely settle on if every gift were spent.
+- The valley "without gifts" is what the villages would freely settle on if every gift were spent at
+  once. It's no forecast: gifts that run out season by season can leave a different map.
 - The winners are the leaders with the most households on their time. The ending comes only once the
-  game is over, and its last words name the winner, or say that it's a tie. Its map is drawn from the
-  final bells. Its list of survivors has each time that's still kept, once, with the right villages
-  and households, and the most households first.
+  game is over, and its last words name the winner and their time, or say that it's a tie. Its map is
+  given the final bells to draw.
+- The count of survivors has each time that's still kept, once, with the right villages and
+  households, and the most households first. That the ending prints this count is only tested.
 
 The rules of play hold for the computer's moves as they do for yours. Settling and playing a move are
 proved to end, but nothing is proved never to panic: indexes and arithmetic that the compiler can't
@@ -66,6 +68,7 @@ prove safe are checked at run time.
   is turned into text. Drawing the map, the tables' columns, the story and the figures in `try` and
   `look` are only tested. One test follows whole games by their printed story, and checks each map,
   score, purse and verdict against it. Another compares `try` with really making the offer.
+- **Which neighbors are listed,** and which reason is given for a refusal.
 - **Reading commands,** and that each one reaches the game that's being played.
 - **The valley's layout.** That includes that its villages are listed in alphabetical order, which is
   what "first" means above, and that each starts on its own noon.

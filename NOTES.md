@@ -5,11 +5,25 @@
 - **What stops a village from taking the coins and switching straight back?** The spec says that a
   payment is made once, and that it counts toward the village's benefit. Here the village keeps it
   as a gift, which counts for as long as it keeps the time that it was paid for. If it leaves, it
-  forfeits what's left, and the leader gets nothing back.
+  forfeits what's left, and the leader gets nothing back. Rarely, it leaves within the same move,
+  when the switches that it set off make another time better. `try` shows this beforehand. Should a
+  paid village have to stay until the season ends?
 - **Is a market right a payment?** It's treated as one. It comes out of the same purse, once.
 - **Who are a leader's neighbors?** The villages that have a road to a village on the leader's time.
 - **How is the game won?** The spec doesn't say. The leader with the most households on their time
-  when the railway arrives wins.
+  when the railway arrives wins, even if a time that no leader backs has more, which is very rare.
+  Should that time get the timetable, and nobody win?
+- **Should "without gifts" be a forecast?** It spends every gift at once. In about 1 game in 50,
+  spending them season by season would end differently, even with no more deals, and sometimes by
+  more than ten households. The alternative is to show that ending.
+- **How well should the computer play?** Until the last move it looks one deal ahead, and not at a
+  reply or the season's end. So about 1 in 12 of the Squire's earlier deals buys a lone village that
+  leaves again as the season ends. Looking further would make the game harder.
+- **Should the seats be equally strong?** Played by the computer, Corve wins about 26% of games, Orton
+  35% and Ripe 36%, and the rest are ties. The order of turns or the seats' places could be changed.
+- **Which reason should a refusal give, when there are several?** Too few coins is told before having
+  no right left, or offering under the price. So "That takes 8 coins, and you have 7" can be said of
+  an offer that would fail with 8 too. The alternative is to tell of the coins last.
 
 ## Rules that must always hold
 

@@ -56,6 +56,56 @@ test "any of the leaders can win, or they can tie" with scenarios {
   })
 }
 
+// The Squire's move and the season's end, as they're told to a player who has only passed.
+fn squire_in_season(seed: Int, season: Int) -> List<Text> {
+  paragraphs = audit_game(seed, "").split_text("\n\n").list()
+  var told = List<Text>()
+  for at, paragraph in paragraphs {
+    if paragraph.starts_with("The Squire ") { told.push("{paragraph}\n{paragraphs[at + 1]}") }
+  }
+
+  told[season - 1].lines().map(line => "{line}")
+}
+
+const season_ends =
+  "The season ends. Villages spend half their gifts, and each leader gets 6 coins."
+
+test "the Squire passes rather than pay a village that would leave at once" with scenarios {
+  // Marden would take 3 coins, and be back on its own noon as the season ends.
+  with_game(() => {
+    expect squire_in_season(52, 3) == ["The Squire made no offer.", season_ends]
+  })
+}
+
+test "if the Squire's best deal would come to nothing, he makes the next best" with scenarios {
+  // In both valleys, Lydd would take his payment and go straight back to Orton time.
+  with_game(() => {
+    expect squire_in_season(145, 2) == [
+      "The Squire paid Dunmow a market right.",
+      "  Dunmow turns from its own noon to Ripe time (benefit 0 -> 1).",
+      "  Elham tips from its own noon to Ripe time (benefit 0 -> 1).",
+      season_ends,
+    ]
+    expect squire_in_season(0, 5) == [
+      "The Squire paid Quarley 10 coins.",
+      "  Quarley turns from Orton time to Ripe time (benefit 9 -> 10).",
+      season_ends,
+    ]
+  })
+}
+
+test "the Squire may pay just to make a village forfeit a rival's right" with scenarios {
+  // The map ends as it would after a pass, but Pluck no longer has the Abbess's market right.
+  with_game(() => {
+    expect squire_in_season(844, 2) == [
+      "The Squire paid Pluck 12 coins and a market right.",
+      "  Pluck turns from Orton time to Ripe time (benefit 7 -> 8).",
+      season_ends,
+      "  Pluck turns from Ripe time to Orton time (benefit 2 -> 3).",
+    ]
+  })
+}
+
 test "the Squire doesn't throw the game away with the last move" with scenarios {
   (seed, offers) = each(
     // He wins by passing. Buying Lydd would break up Corve's bloc, and hand most of it to Orton.

@@ -14,6 +14,8 @@
 4. An offer that's refused costs nothing and changes nothing, and nobody spends what they don't have.
 5. Computer leaders play by the same rules as I do.
 6. The final map and the winner are what the villages really chose.
+7. Before the last season, the Squire never pays for a deal that leaves the villages just as a pass
+   would.
 
 ## Other rules
 
@@ -25,6 +27,10 @@
 - Each season you move first, then the Abbess, then the Squire. A move is one deal or a pass. The
   seats aren't equally strong, and nothing makes up for that.
 - Until the last move, a computer leader weighs one deal ahead, and doesn't look at a reply.
+- In seasons 1 to 5, the Squire leaves out any deal that would end the season with every village on
+  the same time, gift and market right as a pass, and makes the best of his other moves. He may still
+  pay just to make a village forfeit a rival's gift or right. His last deal, or any of the Abbess's,
+  may come to nothing.
 - Each leader starts with 10 coins and 2 market rights, and gets 6 coins between seasons. Coins that
   are left at the end count for nothing.
 - A leader can't pay a village that already keeps their time, or bargain for a rival's seat.

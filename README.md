@@ -50,6 +50,8 @@ spent them, so use them to tip a cluster that will hold itself.
 - A seat never changes its time, whatever the seed.
 - The move that a computer leader chooses is never refused. With the game's last move, the Squire
   wins if any move would win, and otherwise ties if any move would tie.
+- Before that last move, the Squire never makes a deal that ends the season with every village on the
+  same time, gift and market right as a pass would have.
 - The valley "without gifts" is what the villages would freely settle on if every gift were spent at
   once. It's no forecast: gifts that run out season by season can leave a different map.
 - The winners are the leaders with the most households on their time. The ending comes only once the
@@ -75,6 +77,7 @@ prove safe are checked at run time.
 - **The numbers in the rules:** six seasons, the opening purse, the income, and the 5 that it costs a
   village to give up its own noon. The proofs take these from the code.
 - **The computer's judgment before the last move:** that it finds tipping points, prefers a bloc that
-  would hold without gifts, and weighs what it pays.
+  would hold without gifts, and weighs what it pays. So is that the Squire still makes the best of the
+  deals that do change something.
 
 Random games are also compared, switch by switch, with a slow model of the rules.

@@ -46,7 +46,7 @@ test "every map, score and verdict is what the story told" (seed: Int, bids: [Bi
 
 test "any of the leaders can win, or they can tie" with scenarios {
   (seed, offers, verdict) = each(
-    (35, "offer brill\noffer lydd right\noffer marden right\n", "Corve time. You win!"),
+    (1312, "offer brill\noffer lydd right\noffer marden right\n", "Corve time. You win!"),
     (2, "", "Orton time. The Abbess wins."),
     (1, "", "Ripe time. The Squire wins."),
     (38, "", "Orton time and Ripe time. It's a tie."),
@@ -106,10 +106,21 @@ test "the Squire may pay just to make a village forfeit a rival's right" with sc
   })
 }
 
+test "the Squire's last deal may come to nothing, if no move would end better" with scenarios {
+  with_game(() => {
+    expect squire_in_season(0, 6) == [
+      "The Squire paid Lydd 8 coins.",
+      "  Lydd turns from Orton time to Ripe time (benefit 3 -> 9).",
+      "A whistle sounds down the valley, and the last of the gifts is spent.",
+      "  Lydd turns from Ripe time to Orton time (benefit 1 -> 3).",
+    ]
+  })
+}
+
 test "the Squire doesn't throw the game away with the last move" with scenarios {
   (seed, offers) = each(
-    // He wins by passing. Buying Lydd would break up Corve's bloc, and hand most of it to Orton.
-    (1083, "o hythe\no quarley right\no hythe right\no lydd\no quarley\no quarley 10\n"),
+    // He wins by passing. Buying Hythe would break up Corve's bloc, and hand Garth to Orton.
+    (1424, "o garth\no ickle right\no elham right\no hythe\no brill\no garth\n"),
     // He wins by buying Elham, which stays. Quarley is larger, but would leave with its gift spent.
     (236, ""),
   )

@@ -113,6 +113,7 @@ fn offers_to(board: Board, leader: Leader, village: VillageId, has_right: Bool) 
 
 fn most_promising(game: Game) -> Move {
   claim is_allowed(game, result)
+  claim if result is :offer(offer) { not is_wasted(game, offer) }
 
   leader = game.leader()
   seasons_to_come = season_count - 1 - game.seasons_past()
@@ -124,10 +125,20 @@ fn most_promising(game: Game) -> Move {
     // What's kept in the purse matters less as the seasons run out.
     cost = offer.coins + if offer.has_right { coins_per_right } else { 0 }
     value = outlook(board, leader) - cost * seasons_to_come
-    if value > best_value { (best, best_value) = (:offer(offer), value) }
+    if value > best_value and not is_wasted(game, offer) {
+      (best, best_value) = (:offer(offer), value)
+    }
   }
 
   best
+}
+
+// The Squire's move ends the season, so he can see whether a deal would be undone at once, and
+// leave every village as a pass would. His last move is judged only by who wins.
+fn is_wasted(game: Game, offer: Offer) -> Bool {
+  game.leader() == :squire
+    and not game.is_last_season()
+    and game.after(:offer(offer)).board.clocks == game.after(:pass).board.clocks
 }
 
 // The cheapest offers that each neighbor would take. In the last season there's nothing to save

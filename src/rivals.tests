@@ -24,6 +24,14 @@ test "with nothing better to buy, a leader takes a village that only coins would
   expect choose_move(game_with([(2, 1, 1)], large: [1])) == :offer(Offer { village: 1, coins: 6 })
 }
 
+test "the Abbess buys a village that won't last the season, and the Squire pays enough to keep it" {
+  var game = game_with([(14, 13, 1), (17, 16, 1)], large: [13, 16])
+  _ = game.play(:pass)
+  expect choose_move(game) == :offer(Offer { village: 13, coins: 6 })
+  _ = game.play(:pass)
+  expect choose_move(game) == :offer(Offer { village: 16, coins: 2, has_right: true })
+}
+
 test "a leader gives a market right to hold a large village, and not a small one" {
   expect choose_move(game_with([(2, 3, 3)], large: [3]))
     == :offer(Offer { village: 3, has_right: true })

@@ -172,6 +172,44 @@ test "map, look, try and a refusal all answer about the game as it stands" with 
   })
 }
 
+// What's said in valley 7 to one more line, after these moves.
+fn answer_to(moves: Str, line: Str) -> Text {
+  answers = transcript("{moves}{line}\n").split_text(help.prompt).list()
+  answers[answers.size - 2].trim()
+}
+
+test "with no right left, a refusal quotes no price that needs one" with scenarios {
+  verb = each("offer", "try")
+  (terms, answer) = each(
+    ("fenny right", "You have no market right left to give."),
+    ("fenny 7 right", "You have no market right left to give."),
+    ("fenny 10", "Fenny would be no better off. It wants 20 coins."),
+    ("fenny", "That takes 20 coins, and you have 6."),
+    ("fenny 25", "That takes 25 coins, and you have 6."),
+    ("orton 99 right", "Orton is a rival's seat, and isn't for sale."),
+    ("jevon 99 right", "Jevon has no road to a village on your time."),
+  )
+  with_game(() => {
+    expect answer_to("offer garth 10 right\noffer elham 6 right\n", "{verb} {terms}") == answer
+  })
+}
+
+test "an offer under the price is told the price, even if it's beyond the purse" with scenarios {
+  verb = each("offer", "try")
+  (terms, answer) = each(
+    ("kersey 3", "Kersey would be no better off. It wants 20 coins."),
+    ("kersey 12", "Kersey would be no better off. It wants 20 coins."),
+    ("kersey 19", "Kersey would be no better off. It wants 20 coins."),
+    ("kersey 20", "That takes 20 coins, and you have 10."),
+    ("kersey 12 right", "Kersey would be no better off. It wants 15 coins and a market right."),
+    ("kersey right", "That takes 15 coins, and you have 10."),
+    ("garth 99", "Garth already keeps your time."),
+  )
+  with_game(() => {
+    expect answer_to("offer garth\n", "{verb} {terms}") == answer
+  })
+}
+
 test "the computer leaders play the moves that they choose, to the end" with scenarios {
   var game = Game.new(survey.new_valley(7))
   while not game.is_over() {

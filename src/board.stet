@@ -77,6 +77,18 @@ pub fn Board.obstacle(self, leader: Leader, village: VillageId) -> Refusal? {
           or (road.to == village and @clocks.bells[road.from].standard == leader.seat)
       })
 
+  // Of several obstacles, being in the bloc is told first, then being a seat, and then the road.
+  claim if result is some(refusal) {
+    refusal
+      == if @clocks.bells[village].standard == leader.seat {
+        :already_joined
+      } else if any rival: Leader { rival.seat == village } {
+        :rival_seat
+      } else {
+        :no_road
+      }
+  }
+
   if @is_in_bloc(leader, village) { return :already_joined }
   if seated_at(village) is not none { return :rival_seat }
   if @clocks.trade(@land, village, leader.seat) == 0 { return :no_road }
@@ -113,6 +125,26 @@ pub spec fn would_be_taken(board: Board, leader: Leader, offer: Offer) -> Bool {
     and would_gain(board.land, board.clocks.bells, offer.village, bell_for(leader, offer))
 }
 
+// The same board, but with this many coins in the leader's purse.
+spec fn with_coins(board: Board, leader: Leader, coins: Size) -> Board {
+  purse = Purse { ..board.purse(leader), coins }
+  Board { ..board, purses: board.purses.with_item_at(Int(leader), purse) }
+}
+
+// The reason is true, and no earlier one is: an obstacle, then no right left, then no gain, and
+// last the coins.
+pub spec fn is_first_reason(board: Board, leader: Leader, offer: Offer, reason: Refusal) -> Bool {
+  if board.obstacle(leader, offer.village) is some(obstacle) { return reason == obstacle }
+  lacks_right = offer.has_right and board.purse(leader).rights == 0
+  gains = would_gain(board.land, board.clocks.bells, offer.village, bell_for(leader, offer))
+  match reason {
+    :no_right_left => lacks_right
+    :declined => not lacks_right and not gains
+    :too_few_coins => not lacks_right and gains and offer.coins > board.purse(leader).coins
+    else => false
+  }
+}
+
 // The village that was paid got the whole offer and gained by it, the others followed freely, and
 // each switch is truly told.
 pub spec fn is_true_deal(land: Valley, bells: [Bell], leader: Leader, deal: Deal) -> Bool {
@@ -137,6 +169,12 @@ pub fn Board.make_offer(edit self, leader: Leader, offer: Offer) -> Deal {
 
   // An offer that's refused costs nothing and changes nothing.
   claim if fails { self == old self }
+  claim if fails Refusal(reason) { is_first_reason(old self, leader, offer, reason) }
+
+  // A leader who's told of too few coins has only to save them up.
+  claim if fails :too_few_coins {
+    would_be_taken(with_coins(old self, leader, offer.coins), leader, offer)
+  }
 
   // The payment leaves the offering leader's purse once and in full, and no other purse is touched.
   claim if succeeds {

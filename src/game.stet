@@ -1,5 +1,7 @@
 // Turns and seasons, until the railway comes.
-import ./board { Board, Deal, Offer, after_deal, income, is_true_deal, would_be_taken }
+import ./board {
+  Board, Deal, Offer, Refusal, after_deal, income, is_first_reason, is_true_deal, would_be_taken,
+}
 import ./clocks { Switch, after_spending, are_free_choices, replayed }
 import ./leaders { Leader, are_seats_secure, leader_count }
 import ./valley { Valley }
@@ -68,6 +70,11 @@ pub fn Game.play(edit self, move: Move) -> Turn {
   claim if fails { self == old self }
   claim if succeeds { @turns_taken == old @turns_taken + 1 }
   claim if succeeds { @is_over() == (old self).is_last_turn() }
+
+  // The reason that reaches the player is the first that applies.
+  claim if fails Refusal(reason) {
+    move is :offer(offer) and is_first_reason(old @board, (old self).leader(), offer, reason)
+  }
 
   // The player moves, then the Abbess and then the Squire, whose move ends the season.
   claim if succeeds {

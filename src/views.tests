@@ -115,3 +115,42 @@ test "a refusal says why" {
   )
   expect preview(sample(), offer) == [reason]
 }
+
+// An offer by any leader, in any order. Many are refused.
+data Bid { leader: Leader, village: VillageId, coins: Int where 0 <= it <= 40, has_right: Bool }
+
+// With an income before each bid, purses and gifts grow as large as in any game.
+fn board_after(seed: Int, bids: [Bid]) -> Board {
+  var board = Board.new(survey.new_valley(seed))
+  for Bid { leader, village, coins, has_right } in bids {
+    board.collect_income()
+    _ = board.make_offer(leader, Offer { village, coins, has_right }) catch _ { continue }
+  }
+
+  board
+}
+
+// Whether the village takes the offer, once the player has saved up for it.
+fn is_taken_after_saving(board: Board, offer: Offer) -> Bool {
+  var richer = copy board
+  while richer.purse(:player).coins < offer.coins { richer.collect_income() }
+  _ = richer.make_offer(:player, offer) catch _ { return false }
+  true
+}
+
+test "every figure that a refusal quotes is worth saving up for" (seed: Int, bids: List<Bid>) {
+  board = board_after(seed, bids)
+  purse = board.purse(:player).coins
+  for village in 0..village_count {
+    for has_right in [false, true] {
+      for coins in [0, purse + 1, purse + 9] {
+        offer = Offer { village, coins, has_right }
+        told = preview(board, offer)[0]
+        if (told.cut_text("That takes ").1 else told.cut_text("It wants ").1) is some(terms) {
+          quoted = terms.cut(' ').0.to_int() else panic("this quotes no coins: {told}")
+          expect is_taken_after_saving(board, Offer { ..offer, coins: quoted })
+        }
+      }
+    }
+  }
+}

@@ -2,9 +2,7 @@
 
 ## Open questions about the spec
 
-- **Which reason should a refusal give, when there are several?** Too few coins is told before having
-  no right left, or offering under the price. So "That takes 8 coins, and you have 7" can be said of
-  an offer that would fail with 8 too. The alternative is to tell of the coins last.
+None.
 
 ## Rules that must always hold
 
@@ -16,6 +14,7 @@
 6. The final map and the winner are what the villages really chose.
 7. Before the last season, the Squire never pays for a deal that leaves the villages just as a pass
    would.
+8. When I'm told "That takes N coins", the same offer would be accepted if I had N coins.
 
 ## Other rules
 
@@ -34,6 +33,9 @@
 - Each leader starts with 10 coins and 2 market rights, and gets 6 coins between seasons. Coins that
   are left at the end count for nothing.
 - A leader can't pay a village that already keeps their time, or bargain for a rival's seat.
+- `offer` and `try` refuse with the first reason that applies: the village already keeps your time,
+  is a rival's seat, or has no road to your bloc; you have no market right left; the village would be
+  no better off; you have too few coins.
 - A seat holds its leader's own market, which is worth so much that it never wants to switch.
 - Unpaid, a village may take up any village's time, whether or not a leader backs it.
 - After each change, the first village in the alphabet that wants to switch goes next. It takes the

@@ -16,7 +16,7 @@ pub const income = 6
 // A price for adopting the leader's time: coins, a market right, or both.
 pub data Offer { village: VillageId, coins: Size = 0, has_right: Bool = false }
 
-pub type Refusal = already_joined | rival_seat | no_road | too_few_coins | no_right_left | declined
+pub type Refusal = already_joined | rival_seat | no_road | no_right_left | declined | too_few_coins
 
 // An accepted offer, and the switches that it set off.
 pub data Deal { offer: Offer, accepted: Switch, tipped: List<Switch> }
@@ -195,12 +195,18 @@ pub fn Board.make_offer(edit self, leader: Leader, offer: Offer) -> Deal {
   }
 
   if @obstacle(leader, offer.village) is some(refusal) { fail refusal }
-  edit purse = @purses[Int(leader)]
-  if offer.coins > purse.coins { fail Refusal.too_few_coins }
-  if offer.has_right and purse.rights == 0 { fail Refusal.no_right_left }
+  if offer.has_right and @purse(leader).rights == 0 { fail Refusal.no_right_left }
+
+  // An offer under the price is declined, however short the purse, since saving up wouldn't help.
+  if offer.coins > @purse(leader).coins
+      and offer.coins >= @price(leader, offer.village, offer.has_right) {
+    fail Refusal.too_few_coins
+  }
+
   accepted =
     @clocks.propose(@land, offer.village, bell_for(leader, offer)) else fail Refusal.declined
 
+  edit purse = @purses[Int(leader)]
   purse.coins -= offer.coins
   if offer.has_right { purse.rights -= 1 }
   Deal { offer, accepted, tipped: @clocks.settle(@land) }

@@ -15,6 +15,7 @@ None.
 7. Before the last season, the Squire never pays for a deal that leaves the villages just as a pass
    would.
 8. When I'm told "That takes N coins", the same offer would be accepted if I had N coins.
+9. The neighbors table lists every village that I may bargain with, and no other.
 
 ## Other rules
 

@@ -45,6 +45,8 @@ spent them, so use them to tip a cluster that will hold itself.
   price is the fewest coins that it would gain by. A refused offer changes nothing, not even the turn.
 - A refusal's reason is the first that applies, in the order that NOTES.md gives. If it's too few
   coins, the same offer would be accepted from a purse that held them.
+- The neighbors table is given a row for each village that you may bargain with, and for no other.
+  The offers that a computer leader chooses from leave out no neighbor that it could buy.
 - You move first, then the Abbess, then the Squire, whose move ends the season. Half of each gift is
   then spent, and no gift outlasts the game.
 - The bells change only as the record of each turn says, and that record is true: who paid what,
@@ -73,7 +75,6 @@ prove safe are checked at run time.
   `look` are only tested. One test follows whole games by their printed story, and checks each map,
   score, purse and verdict against it. Another compares `try` with really making the offer.
 - **A refusal's words.** A test reads the figure that each one quotes, saves up and makes that offer.
-- **Which neighbors are listed.**
 - **Reading commands,** and that each one reaches the game that's being played.
 - **The valley's layout.** That includes that its villages are listed in alphabetical order, which is
   what "first" means above, and that each starts on its own noon.

@@ -96,6 +96,10 @@ pub fn Board.obstacle(self, leader: Leader, village: VillageId) -> Refusal? {
 }
 
 pub fn Board.neighbors(self, leader: Leader) -> List<VillageId> {
+  // Every village that the leader may bargain with is listed, once, and no other is.
+  claim every village: VillageId { result.has(village) == (@obstacle(leader, village) is none) }
+  claim every at in 1..result.size { result[at - 1] < result[at] }
+
   List.filled_by(village_count, id => VillageId(id)).filter(id => @obstacle(leader, id) is none)
 }
 

@@ -146,10 +146,20 @@ fn is_wasted(game: Game, offer: Offer) -> Bool {
 fn affordable_offers(game: Game) -> List<Offer> {
   claim every offer in result { would_be_taken(game.board, game.leader(), offer) }
 
+  // No village that the leader could buy is overlooked, with a right or without.
+  claim every village: VillageId {
+    is_considered(game, result, village, false) and is_considered(game, result, village, true)
+  }
+
   leader = game.leader()
   purse = game.board.purse(leader)
   var offers = List<Offer>()
-  for village in game.board.neighbors(leader) {
+  neighbors = game.board.neighbors(leader)
+  for at, village in neighbors {
+    invariant every done in neighbors[..at] {
+      is_considered(game, offers, done, false) and is_considered(game, offers, done, true)
+    }
+
     for has_right in [false, true] {
       price = game.board.price(leader, village, has_right)
       if price > purse.coins or (has_right and purse.rights == 0) { continue }
@@ -159,6 +169,14 @@ fn affordable_offers(game: Game) -> List<Offer> {
   }
 
   offers
+}
+
+// If the leader's whole purse would buy the village on these terms, one of the offers is for it.
+spec fn is_considered(game: Game, offers: [Offer], village: VillageId, has_right: Bool) -> Bool {
+  coins = game.board.purse(game.leader()).coins
+  if would_be_taken(game.board, game.leader(), Offer { village, coins, has_right }) {
+    any offer in offers { offer.village == village and offer.has_right == has_right }
+  }
 }
 
 // A bloc that would hold without gifts counts for twice as much as the one on the map today.

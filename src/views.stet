@@ -29,6 +29,16 @@ fn leaders_table(board: Board) -> Text {
 }
 
 fn neighbors_table(board: Board) -> Text {
+  // There's a table if there's any neighbor. Below its heading, it has a row for each, and no
+  // other.
+  claim (unicode.format_table called) == (board.neighbors(:player).size > 0)
+  claim before unicode.format_table(rows, _) {
+    rows.size == board.neighbors(:player).size + 1
+      and every at, village in board.neighbors(:player) {
+        rows[at + 1].first() == board.land.villages[village].name
+      }
+  }
+
   neighbors = board.neighbors(:player)
   if neighbors.is_empty() { return "You have no neighbor left to bargain with." }
   has_rights = board.purse(:player).rights > 0

@@ -73,7 +73,8 @@ prove safe are checked at run time.
 - **What's printed.** Apart from the ending's last words, the proofs stop before a record or a number
   is turned into text. Drawing the map, the tables' columns, the story and the figures in `try` and
   `look` are only tested. One test follows whole games by their printed story, and checks each map,
-  score, purse and verdict against it. Another compares `try` with really making the offer.
+  score, purse, list of neighbors and verdict against it. Another compares `try` with really making
+  the offer.
 - **A refusal's words.** A test reads the figure that each one quotes, saves up and makes that offer.
 - **Reading commands,** and that each one reaches the game that's being played.
 - **The valley's layout.** That includes that its villages are listed in alphabetical order, which is

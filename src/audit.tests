@@ -1,6 +1,6 @@
 // Follows a printed game as a careful player could, by noting each payment and switch that's told.
-// Every map, score and verdict has to agree with those notes. It takes only the valley from the
-// program.
+// Every map, score, list of neighbors and verdict has to agree with those notes. It takes only the
+// valley from the program.
 import ./valley { Valley }
 
 // What the reader knows of a leader.
@@ -77,6 +77,20 @@ fn Notes.check_leaders(self, rows: [Text]) {
   }
 }
 
+// The villages with a road to one on Corve time, unless they keep it already or are seats.
+fn Notes.neighbors(self) -> List<Text> {
+  var reached = Set<Text>()
+  for road in @land.roads {
+    (one, other) = (@land.villages[road.from].name, @land.villages[road.to].name)
+    if @times[one] == "Corve" { reached.add(other) }
+    if @times[other] == "Corve" { reached.add(one) }
+  }
+
+  @times.keys().filter(name => {
+    reached.has(name) and @times[name] != "Corve" and not @chiefs.any(chief => chief.seat == name)
+  })
+}
+
 fn Notes.check_survivors(self, lines: [Str]) {
   times = @times.keys().filter(time => @times.values().has(time))
   expect lines[0] == "Of the valley's 18 noons, {times.size} survived:"
@@ -107,7 +121,7 @@ fn Notes.verdict(self) -> Text {
 
 // Checks all that a finished game printed.
 pub fn check_game(land: Valley, printed: Str) {
-  var notes = Notes(land), maps = 0
+  var notes = Notes(land), maps = 0, lists = 0
   for paragraph in printed.split_text("\n\n") {
     // The prompt has no blank line after it.
     lines = paragraph.lines().filter(line => not line.starts_with("Your move: "))
@@ -127,12 +141,15 @@ pub fn check_game(land: Valley, printed: Str) {
       maps += 1
     } else if first.starts_with("Leader ") {
       notes.check_leaders(unaligned(lines[1..]))
+    } else if first.starts_with("Neighbor ") or first.starts_with("You have no neighbor ") {
+      expect lines[1..].map(row => "{row.cut(' ').0}") == notes.neighbors()
+      lists += 1
     } else if first.starts_with("Of the valley's") {
       notes.check_survivors(lines)
     }
   }
 
-  // There's a map for each season, and the final one.
-  expect notes.moves == 18 and maps == 7
+  // There's a map and a list of neighbors for each season, and then the final map.
+  expect notes.moves == 18 and maps == 7 and lists == 6
   expect printed.lines().last() == notes.verdict()
 }

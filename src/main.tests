@@ -172,6 +172,15 @@ test "map, look, try and a refusal all answer about the game as it stands" with 
   })
 }
 
+test "a neighbor that holds a rival's large gift is still listed" with scenarios {
+  moves = "offer hythe right\noffer marden right\noffer dunmow\noffer brill\ntry hythe\n"
+  with_game(() => {
+    printed = audit_game(113, moves)
+    expect printed.contains("\nHythe     Ripe time              5      6\n")
+    expect printed.contains("\nIf you paid Hythe 6 coins:\n")
+  })
+}
+
 // What's said in valley 7 to one more line, after these moves.
 fn answer_to(moves: Str, line: Str) -> Text {
   answers = transcript("{moves}{line}\n").split_text(help.prompt).list()

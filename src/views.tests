@@ -154,3 +154,14 @@ test "every figure that a refusal quotes is worth saving up for" (seed: Int, bid
     }
   }
 }
+
+test "the table lists just the villages that take their price" (seed: Int, bids: List<Bid>) {
+  board = board_after(seed, bids)
+  var for_sale = List<Text>()
+  for village in 0..village_count {
+    offer = Offer { village, coins: board.price(:player, village, false) }
+    if is_taken_after_saving(board, offer) { for_sale.push(board.land.villages[village].name) }
+  }
+
+  expect neighbors_table(board).lines()[1..].map(row => "{row.cut(' ').0}") == for_sale
+}

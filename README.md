@@ -75,14 +75,15 @@ prove safe are checked at run time.
   `look` are only tested. One test follows whole games by their printed story, and checks each map,
   score, purse, list of neighbors and verdict against it. Another compares `try` with really making
   the offer.
-- **A refusal's words.** A test reads the figure that each one quotes, saves up and makes that offer.
+- **A refusal's words,** and that `offer` and `try` print the proved reason. A test reads the figure
+  that each refusal quotes, saves up and makes that offer.
 - **Reading commands,** and that each one reaches the game that's being played.
 - **The valley's layout.** That includes that its villages are listed in alphabetical order, which is
   what "first" means above, and that each starts on its own noon.
 - **The numbers in the rules:** six seasons, the opening purse, the income, and the 5 that it costs a
   village to give up its own noon. The proofs take these from the code.
 - **The computer's judgment before the last move:** that it finds tipping points, prefers a bloc that
-  would hold without gifts, and weighs what it pays. So is that the Squire still makes the best of the
+  would hold without gifts, and weighs what it pays, and that the Squire still makes the best of the
   deals that do change something.
 
 Random games are also compared, switch by switch, with a slow model of the rules.

@@ -147,7 +147,8 @@ test "every figure that a refusal quotes is worth saving up for" (seed: Int, bid
         offer = Offer { village, coins, has_right }
         told = preview(board, offer)[0]
         if (told.cut_text("That takes ").1 else told.cut_text("It wants ").1) is some(terms) {
-          quoted = terms.cut(' ').0.to_int() else panic("this quotes no coins: {told}")
+          quoted =
+            terms.cut(' ').0.replace(",", "").to_int() else panic("this quotes no coins: {told}")
           expect is_taken_after_saving(board, Offer { ..offer, coins: quoted })
         }
       }

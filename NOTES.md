@@ -16,6 +16,10 @@ None.
    would.
 8. When I'm told "That takes N coins", the same offer would be accepted if I had N coins.
 9. The neighbors table lists every village that I may bargain with, and no other.
+10. No leader can buy a village that's under a pact, at any price.
+11. A leader signs at most one pact a season, and pays for it once and in full.
+12. Each row of `danger` is an offer that the rival could really make, with the loss that would really
+    follow, and no row is missing.
 
 ## Other rules
 
@@ -23,20 +27,35 @@ None.
 - A gift counts toward a village's benefit while it keeps the time that it was paid for. If it leaves,
   even within the same move, it forfeits what's left, and the leader gets nothing back.
 - A market right is a payment. It comes out of the same purse as coins, once.
-- A leader's neighbors are the villages that have a road to a village on the leader's time.
+- A leader's neighbors are the villages that have a road to a village on the leader's time. One that's
+  under a pact is left out.
 - Each season you move first, then the Abbess, then the Squire. A move is one deal or a pass. The
-  seats aren't equally strong, and nothing makes up for that.
+  seats aren't equally strong, and nothing makes up for that. The seats and this order stay for good.
 - Until the last move, a computer leader weighs one deal ahead, and doesn't look at a reply.
 - In seasons 1 to 5, the Squire leaves out any deal that would end the season with every village on
-  the same time, gift and market right as a pass, and makes the best of his other moves. He may still
-  pay just to make a village forfeit a rival's gift or right. His last deal, or any of the Abbess's,
-  may come to nothing.
+  the same time, gift, market right and pact as a pass, and makes the best of his other moves. He may
+  still pay just to make a village forfeit a rival's gift, right or pact. His last deal, any of the
+  Abbess's, or anyone's pact may come to nothing.
 - Each leader starts with 10 coins and 2 market rights, and gets 6 coins between seasons. Coins that
   are left at the end count for nothing.
 - A leader can't pay a village that already keeps their time, or bargain for a rival's seat.
 - `offer` and `try` refuse with the first reason that applies: the village already keeps your time,
-  is a rival's seat, or has no road to your bloc; you have no market right left; the village would be
-  no better off; you have too few coins.
+  is a rival's seat, has signed a pact with a rival, or has no road to your bloc; you have no market
+  right left; the village would be no better off; you have too few coins.
+- `danger` tries each rival's offer to each village that they could buy from their present purse, at
+  its price, with a market right only if their coins alone won't do. The village needn't be yours.
+- A row's loss is counted once the villages have settled, and before any season's end. The greatest
+  comes first, then by village name, then the Abbess before the Squire.
+- A `try` that would be accepted ends with the loss in the top row that `danger` would then have.
+- A pact is signed on a leader's own turn, before the move. Its 3 coins are added to the village's
+  gift, and it adds nothing else to the village's benefit. A leader always has those coins by then.
+- `sign` refuses, and changes nothing, with the first reason that applies: the village doesn't keep
+  your time, is your seat, or has already signed; you've signed a pact this season.
+- A pact outlasts the gift, but ends as soon as its village switches, even if it comes back within the
+  same move. Nothing is refunded.
+- Before its move, a computer leader signs the village in the first row of its own danger table that
+  keeps its time and would cost it 4 or more households. That table counts both other leaders, even
+  one who has no move left. The Squire signs none on the game's last turn.
 - A seat holds its leader's own market, which is worth so much that it never wants to switch.
 - Unpaid, a village may take up any village's time, whether or not a leader backs it.
 - After each change, the first village in the alphabet that wants to switch goes next. It takes the

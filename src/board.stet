@@ -216,6 +216,13 @@ pub fn Board.make_offer(edit self, leader: Leader, offer: Offer) -> Deal {
   Deal { offer, accepted, tipped: @clocks.settle(@land) }
 }
 
+// The board as it would stand after this offer, which has to be one that would be taken.
+pub fn Board.after(self, leader: Leader, offer: Offer) -> Board {
+  var board = copy self
+  _ = board.make_offer(leader, offer) catch _ { panic("only an offer that's taken is tried") }
+  board
+}
+
 // The villages spend their gifts, and reconsider without what they've spent.
 pub fn Board.spend_gifts(edit self, spending: Spending) -> List<Switch> {
   claim terminates

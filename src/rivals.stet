@@ -119,8 +119,7 @@ fn most_promising(game: Game) -> Move {
   seasons_to_come = season_count - 1 - game.seasons_past()
   var best = Move.pass, best_value = outlook(game.board, leader)
   for offer in affordable_offers(game) {
-    var board = copy game.board
-    _ = board.make_offer(leader, offer) catch _ { panic("a neighbor takes an offer of its price") }
+    board = game.board.after(leader, offer)
 
     // What's kept in the purse matters less as the seasons run out.
     cost = offer.coins + if offer.has_right { coins_per_right } else { 0 }

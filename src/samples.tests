@@ -1,5 +1,7 @@
-// Valleys that are small enough to work out by hand.
-import ./leaders { seated_at }
+// Valleys that are small enough to work out by hand, and boards that random play has led to.
+import ./board { Board, Offer }
+import ./leaders { Leader, seated_at }
+import ./survey
 import ./valley { Road, Trade, Valley, Village, VillageId, village_count }
 
 // Each village's midday is its own number, so village 3 suffers 5 + 3 on village 0's time.
@@ -13,4 +15,18 @@ pub fn valley_with(roads: [(VillageId, VillageId, Trade)]) -> Valley {
     }),
     roads: roads.map(((from, to, trade)) => Road { from, to, trade }),
   }
+}
+
+// An offer by any leader, in any order. Many are refused.
+pub data Bid { leader: Leader, village: VillageId, coins: Int where 0 <= it <= 40, has_right: Bool }
+
+// With an income before each bid, purses and gifts grow as large as in any game.
+pub fn board_after(seed: Int, bids: [Bid]) -> Board {
+  var board = Board.new(survey.new_valley(seed))
+  for Bid { leader, village, coins, has_right } in bids {
+    board.collect_income()
+    _ = board.make_offer(leader, Offer { village, coins, has_right }) catch _ { continue }
+  }
+
+  board
 }

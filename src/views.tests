@@ -1,6 +1,6 @@
 import ./game { Game }
 import ./rivals
-import ./samples { valley_with }
+import ./samples { Bid, board_after, valley_with }
 import ./survey
 
 // Village 3 costs 4 coins, and tips village 4, which then helps to hold it.
@@ -114,20 +114,6 @@ test "a refusal says why" {
     ),
   )
   expect preview(sample(), offer) == [reason]
-}
-
-// An offer by any leader, in any order. Many are refused.
-data Bid { leader: Leader, village: VillageId, coins: Int where 0 <= it <= 40, has_right: Bool }
-
-// With an income before each bid, purses and gifts grow as large as in any game.
-fn board_after(seed: Int, bids: [Bid]) -> Board {
-  var board = Board.new(survey.new_valley(seed))
-  for Bid { leader, village, coins, has_right } in bids {
-    board.collect_income()
-    _ = board.make_offer(leader, Offer { village, coins, has_right }) catch _ { continue }
-  }
-
-  board
 }
 
 // Whether the village takes the offer, once the player has saved up for it.

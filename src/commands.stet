@@ -2,7 +2,15 @@
 import ./board { Board, Offer }
 import ./valley { Valley, VillageId }
 
-pub type Command = offer(Offer) | preview(Offer) | look(VillageId) | map | pass | help | quit
+pub type Command =
+  | offer(Offer)
+  | preview(Offer)
+  | look(VillageId)
+  | danger
+  | map
+  | pass
+  | help
+  | quit
 
 pub table Mistake | message: Str {
   unknown_command | "That isn't a command. Type help to see them."
@@ -23,6 +31,7 @@ pub fn parse(board: Board, line: Str) -> Command {
       [name] = rest else fail Mistake.no_village
       :look(parse_village(board.land, name))
     }
+    "danger" | "d" if rest.is_empty() => :danger
     "map" | "m" if rest.is_empty() => :map
     "pass" | "p" if rest.is_empty() => :pass
     "help" | "h" | "?" if rest.is_empty() => :help

@@ -28,6 +28,7 @@ test "a market right can be given by its first letter" {
 test "the other commands" {
   expect read_line("look r") == :look(17)
   expect ["map", "pass", "help", "quit"].map(read_line) == [:map, :pass, :help, :quit]
+  expect read_line(each("danger", "D")) == :danger
 }
 
 // The commands that the help lists, each as it would be typed.
@@ -53,6 +54,7 @@ test "each word in the help's commands can be cut to its first letter, unless th
 
 test "a slip is never taken for a move" {
   expect read_line(each("", "dance", "pass garth", "q")) fails :unknown_command
+  expect read_line(each("danger garth", "dang")) fails :unknown_command
   expect read_line(each("offer", "offer 5", "offer garthe 5", "look", "look a b")) fails :no_village
 }
 

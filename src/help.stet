@@ -35,10 +35,15 @@ pub fn rules() -> Text {
       offer garth 3 right  give it 3 coins and a market right
       try garth            see what an offer would do, on any of the terms above
       look garth           see what each time is worth to a village
+      danger               see the rival offers that could cost you households now
       map                  see the map and the prices again
       pass                 save your coins this season
       quit                 leave the game
     First letters will do, as in "o g 3 r", but you have to spell out quit.
     A refused offer doesn't cost your turn.
+
+    The danger table tries each offer that a rival could afford now, at its price,
+    with a market right only if coins won't do. It's no forecast: a rival may pay
+    more or do something else, and each move and each season's end changes it.
     """
 }

@@ -41,6 +41,7 @@ fn player_turn(edit game: Game, edit input: io.Reader) -> Turn? {
       :pass => return game.play(:pass) catch _ { panic("a pass is never refused") }
       :preview(offer) => say(views.preview(game.board, offer))
       :look(village) => say(views.accounts(game.board, village))
+      :danger => say([views.danger_table(game.board)])
       :map => say(views.situation(game.board))
       :help => say([help.rules()])
       :quit => return none

@@ -146,7 +146,8 @@ test "an accepted offer tips its partners, and comes out of the purse" with scen
 test "nothing but an accepted offer or a pass changes the game" with scenarios {
   with_game(() => {
     moves = "offer garth\n" + "pass\n".repeat(5)
-    idle = "help\nmap\nlook g\ntry h\noffer g 5\noffer g 11\noffer ripe\noffer alder\n\nnonsense\n"
+    idle =
+      "help\nmap\nd\nlook g\ntry h\noffer g 5\noffer g 11\noffer ripe\noffer alder\n\nnonsense\n"
     expect transcript(idle + moves).cut_text("You paid").1
       == transcript(moves).cut_text("You paid").1
   })
@@ -181,11 +182,15 @@ test "a neighbor that holds a rival's large gift is still listed" with scenarios
   })
 }
 
-// What's said in valley 7 to one more line, after these moves.
-fn answer_to(moves: Str, line: Str) -> Text {
-  answers = transcript("{moves}{line}\n").split_text(help.prompt).list()
-  answers[answers.size - 2].trim()
+// What's printed after each line of the input, up to the next prompt.
+fn answers(seed: Int, input: Str) -> List<Text> {
+  outcome = run_command("--seed {seed}", input: input)
+  expect outcome.exit_code == 0 and outcome.stderr == ""
+  outcome.stdout.split_text(help.prompt).list()[1..].map(answer => "{answer.trim()}")
 }
+
+// What's said in valley 7 to one more line, after these moves.
+fn answer_to(moves: Str, line: Str) -> Text { answers(7, "{moves}{line}\n")[moves.count("\n")] }
 
 test "with no right left, a refusal quotes no price that needs one" with scenarios {
   verb = each("offer", "try")
@@ -216,6 +221,33 @@ test "an offer under the price is told the price, even if it's beyond the purse"
   )
   with_game(() => {
     expect answer_to("offer garth\n", "{verb} {terms}") == answer
+  })
+}
+
+test "danger lists the offers that would cost the player households" with scenarios {
+  with_game(() => {
+    expect answer_to("", "danger") == "No rival offer could cost you a household now."
+    expect answer_to("offer garth\n", "danger").lines() == [
+      "Rival         Village  Payment                      You'd lose",
+      "~ The Squire  Hythe    10 coins and a market right          13",
+      "+ The Abbess  Lydd     7 coins                               4",
+      "~ The Squire  Lydd     7 coins                               3",
+      "+ The Abbess  Garth    3 coins                               1",
+    ]
+  })
+}
+
+test "danger orders equal losses by village and then by rival, whoever keeps it" with scenarios {
+  // Pluck is the Abbess's, and Quarley the Squire's.
+  with_game(() => {
+    expect answers(3, "offer dunmow\nd\n")[1].lines() == [
+      "Rival         Village  Payment                      You'd lose",
+      "+ The Abbess  Garth    6 coins                               7",
+      "+ The Abbess  Lydd     4 coins                               3",
+      "~ The Squire  Lydd     2 coins                               3",
+      "~ The Squire  Pluck    5 coins and a market right            3",
+      "+ The Abbess  Quarley  10 coins and a market right           3",
+    ]
   })
 }
 

@@ -2,6 +2,7 @@
 import unicode
 import ./board { Board, Offer, Refusal }
 import ./clocks { Bell }
+import ./danger
 import ./leaders { Leader, seated_at }
 import ./map
 import ./story
@@ -56,6 +57,22 @@ fn neighbors_table(board: Board) -> Text {
   }
 
   unicode.format_table(rows, [:left, :left, :right, :right, :right]).trim_end()
+}
+
+pub fn danger_table(board: Board) -> Text {
+  threats = danger.threats(board, :player)
+  if threats.is_empty() { return "No rival offer could cost you a household now." }
+  var rows: List<List<Text>> = [["Rival", "Village", "Payment", "You'd lose"]]
+  for threat in threats {
+    rows.push([
+      "{Char(threat.rival.mark)} {threat.rival.title}",
+      board.land.villages[threat.offer.village].name,
+      story.payment(threat.offer),
+      "{threat.loss}",
+    ])
+  }
+
+  unicode.format_table(rows, [:left, :left, :left, :right]).trim_end()
 }
 
 // One village's accounts: its benefit now, and on each time that it might think of taking up.

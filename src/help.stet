@@ -45,5 +45,6 @@ pub fn rules() -> Text {
     The danger table tries each offer that a rival could afford now, at its price,
     with a market right only if coins won't do. It's no forecast: a rival may pay
     more or do something else, and each move and each season's end changes it.
+    A try ends with the greatest loss that the table would then show.
     """
 }

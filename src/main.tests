@@ -251,6 +251,19 @@ test "danger orders equal losses by village and then by rival, whoever keeps it"
   })
 }
 
+test "try ends with the worst that one rival offer could then do" with scenarios {
+  with_game(() => {
+    expect answer_to("", each("try garth", "try hythe"))
+      .ends_with(" without gifts.\nThen no rival offer could cost you any.")
+    expect answer_to("offer garth\n", "try brill").lines() == [
+      "If you paid Brill 5 coins:",
+      "  Brill turns from its own noon to Corve time (benefit 0 -> 1).",
+      "You'd have 20 households, or 15 without gifts.",
+      "Then one rival offer could cost you 17.",
+    ]
+  })
+}
+
 test "the computer leaders play the moves that they choose, to the end" with scenarios {
   var game = Game.new(survey.new_valley(7))
   while not game.is_over() {

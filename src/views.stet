@@ -121,6 +121,13 @@ pub fn preview(board: Board, offer: Offer) -> List<Text> {
   ["If you paid {board.land.villages[offer.village].name} {story.payment(offer)}:"]
     + story.deal(board.land, deal)
     + ["You'd have {after.households(:player)} households, or {lasting} without gifts."]
+    + [worst_danger(after)]
+}
+
+fn worst_danger(board: Board) -> Text {
+  threats = danger.threats(board, :player)
+  worst = threats.first() else return "Then no rival offer could cost you any."
+  "Then one rival offer could cost you {worst.loss}."
 }
 
 pub fn refusal(board: Board, offer: Offer, reason: Refusal) -> Text {

@@ -67,12 +67,13 @@ test "a preview shows who would follow" {
     "  V3 turns from its own noon to V2 time (benefit 0 -> 1).",
     "  V4 tips from its own noon to V2 time (benefit 0 -> 1).",
     "You'd have 3 households, or 3 without gifts.",
+    "Then no rival offer could cost you any.",
   ]
 }
 
 test "a preview's figure without gifts leaves out every village that only coins would hold" {
   // Village 1 would stay for half of this gift, but not for none of it.
-  expect preview(sample(), Offer { village: 1, coins: 10 }).last()
+  expect preview(sample(), Offer { village: 1, coins: 10 })[2]
     == "You'd have 2 households, or 1 without gifts."
 }
 
@@ -82,6 +83,7 @@ test "a preview's figure without gifts counts a village that a market right woul
     "If you paid V3 a market right:",
     "  V3 turns from its own noon to V2 time (benefit 0 -> 1).",
     "You'd have 2 households, or 2 without gifts.",
+    "Then no rival offer could cost you any.",
   ]
 }
 
@@ -94,10 +96,16 @@ test "a preview tells what the offer then does, and what's left if the railway c
     turn = played.play(:offer(offer)) catch _ { continue }
     told = story.turn(played, turn)
     now = played.board.households(:player)
+    warning: Text = if danger_table(played.board).lines().get(1) is some(top_row) {
+      "Then one rival offer could cost you {top_row.words().last() else panic("an empty row")}."
+    } else {
+      "Then no rival offer could cost you any."
+    }
+
     while not played.is_over() { _ = played.play(:pass) }
     last = played.board.households(:player)
     expect preview(game.board, offer)[1..]
-      == told[1..] + ["You'd have {now} households, or {last} without gifts."]
+      == told[1..] + ["You'd have {now} households, or {last} without gifts.", warning]
   }
 }
 

@@ -13,10 +13,21 @@ const opening_purse = Purse { coins: 10, rights: 2 }
 // What each leader gets between seasons. It's the same for all, so that a lead doesn't feed itself.
 pub const income = 6
 
+pub const pact_price = 3
+
 // A price for adopting the leader's time: coins, a market right, or both.
 pub data Offer { village: VillageId, coins: Size = 0, has_right: Bool = false }
 
-pub type Refusal = already_joined | rival_seat | no_road | no_right_left | declined | too_few_coins
+pub type Refusal =
+  | already_joined
+  | rival_seat
+  | under_pact
+  | no_road
+  | no_right_left
+  | declined
+  | too_few_coins
+
+pub type PactRefusal = not_in_bloc | own_seat | already_signed | second_this_season
 
 // An accepted offer, and the switches that it set off.
 pub data Deal { offer: Offer, accepted: Switch, tipped: List<Switch> }
@@ -67,23 +78,27 @@ pub fn Board.households(self, leader: Leader) -> Int {
 
 // Why the leader can't bargain with this village at any price, if they can't.
 pub fn Board.obstacle(self, leader: Leader, village: VillageId) -> Refusal? {
-  // Leaders may bargain with any village that has a road to their bloc, unless it's in it or a
-  // seat.
+  // Leaders may bargain with any village that has a road to their bloc, unless it's in it, is a
+  // seat or is under a pact.
   claim (result is none)
     == (@clocks.bells[village].standard != leader.seat
       and (every rival: Leader { rival.seat != village })
+      and not @clocks.bells[village].has_pact
       and any road in @land.roads {
         (road.from == village and @clocks.bells[road.to].standard == leader.seat)
           or (road.to == village and @clocks.bells[road.from].standard == leader.seat)
       })
 
-  // Of several obstacles, being in the bloc is told first, then being a seat, and then the road.
+  // Of several obstacles, being in the bloc is told first, then being a seat, then a pact, and then
+  // the road.
   claim if result is some(refusal) {
     refusal
       == if @clocks.bells[village].standard == leader.seat {
         :already_joined
       } else if any rival: Leader { rival.seat == village } {
         :rival_seat
+      } else if @clocks.bells[village].has_pact {
+        :under_pact
       } else {
         :no_road
       }
@@ -91,6 +106,7 @@ pub fn Board.obstacle(self, leader: Leader, village: VillageId) -> Refusal? {
 
   if @is_in_bloc(leader, village) { return :already_joined }
   if seated_at(village) is not none { return :rival_seat }
+  if @clocks.bells[village].has_pact { return :under_pact }
   if @clocks.trade(@land, village, leader.seat) == 0 { return :no_road }
   none
 }
@@ -221,6 +237,22 @@ pub fn Board.after(self, leader: Leader, offer: Offer) -> Board {
   var board = copy self
   _ = board.make_offer(leader, offer) catch _ { panic("only an offer that's taken is tried") }
   board
+}
+
+// Why this village can't sign a pact with the leader, if it can't.
+pub fn Board.pact_obstacle(self, leader: Leader, village: VillageId) -> PactRefusal? {
+  if not @is_in_bloc(leader, village) { return :not_in_bloc }
+  if village == leader.seat { return :own_seat }
+  if @clocks.bells[village].has_pact { return :already_signed }
+  none
+}
+
+// The coins only make the village happier where it is, so nobody has anything to reconsider.
+pub fn Board.sign(edit self, leader: Leader, village: VillageId) {
+  require @pact_obstacle(leader, village) is none and @purse(leader).coins >= pact_price
+
+  @purses[Int(leader)].coins -= pact_price
+  @clocks.sign(village, pact_price)
 }
 
 // The villages spend their gifts, and reconsider without what they've spent.

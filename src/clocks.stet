@@ -6,7 +6,12 @@ import ./valley {
 part proofs/markets, proofs/settling
 
 // A village's time, and what it holds for keeping that time. It forfeits those if it switches.
-pub data Bell { standard: Standard, gift: Size = 0, has_market: Bool = false }
+pub data Bell {
+  standard: Standard,
+  gift: Size = 0,
+  has_market: Bool = false,
+  has_pact: Bool = false,
+}
 
 pub type Bells = [Bell; village_count]
 
@@ -101,6 +106,7 @@ pub spec fn are_free_choices(land: Valley, bells: [Bell], switches: [Switch]) ->
     and is_true_account(land, rung, last)
     and last.to.gift == 0
     and not last.to.has_market
+    and not last.to.has_pact
 }
 
 // The village rings its own noon, and holds a market right for doing so.
@@ -188,6 +194,7 @@ fn Clocks.reconsider(edit self, land: Valley) -> Switch? {
       and is_true_account(land, old @bells, switch)
       and switch.to.gift == 0
       and not switch.to.has_market
+      and not switch.to.has_pact
       and @bells[..] == (old @bells).with_item_at(switch.village, switch.to)
   }
 
@@ -228,6 +235,13 @@ pub fn Clocks.settle(edit self, land: Valley) -> List<Switch> {
     proof rich_market_is_kept(land, earlier, switch.village, switch.to.standard)
     switches.push(switch)
   }
+}
+
+// The village takes the coins, and signs a pact with the leader whose time it keeps.
+pub fn Clocks.sign(edit self, village: VillageId, coins: Size) {
+  edit bell = @bells[village]
+  bell.gift += coins
+  bell.has_pact = true
 }
 
 // How much of its gift each village spends. What it has spent no longer holds it to a time.

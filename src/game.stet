@@ -1,10 +1,11 @@
 // Turns and seasons, until the railway comes.
 import ./board {
-  Board, Deal, Offer, Refusal, after_deal, income, is_first_reason, is_true_deal, would_be_taken,
+  Board, Deal, Offer, PactRefusal, Refusal, after_deal, income, is_first_reason, is_true_deal,
+  would_be_taken,
 }
 import ./clocks { Switch, after_spending, are_free_choices, replayed }
 import ./leaders { Leader, are_seats_secure, leader_count }
-import ./valley { Valley }
+import ./valley { Valley, VillageId }
 
 pub const season_count = 6
 const turn_count = season_count * leader_count
@@ -15,7 +16,11 @@ pub type Move = offer(Offer) | pass
 // followed as the gifts were spent.
 pub data Turn { leader: Leader, deal: Deal?, drift: List<Switch>? }
 
-pub type Game { pub readonly board: Board, turns_taken: Int where 0 <= it <= turn_count }
+pub type Game {
+  pub readonly board: Board,
+  turns_taken: Int where 0 <= it <= turn_count,
+  pub readonly has_signed: Bool = false,  // Whether the leader has signed a pact on this turn.
+}
 
 pub fn Game.new(take land: Valley) -> Game {
   proved require are_seats_secure(land)
@@ -38,6 +43,16 @@ pub fn Game.is_last_turn(self) -> Bool { @turns_taken == turn_count - 1 }
 
 // Whose turn it is.
 pub fn Game.leader(self) -> Leader { Leader.all[@turns_taken % leader_count] }
+
+// Every leader signs through here, on their one turn of the season. They still have their move.
+pub fn Game.sign(edit self, village: VillageId) {
+  require not @is_over()
+
+  if @board.pact_obstacle(@leader(), village) is some(refusal) { fail refusal }
+  if @has_signed { fail PactRefusal.second_this_season }
+  @board.sign(@leader(), village)
+  @has_signed = true
+}
 
 pub spec fn is_allowed(game: Game, move: Move) -> Bool {
   if move is :offer(offer) { would_be_taken(game.board, game.leader(), offer) }
@@ -115,6 +130,7 @@ pub fn Game.play(edit self, move: Move) -> Turn {
   }
 
   @turns_taken += 1
+  @has_signed = false
   if @turns_taken % leader_count != 0 { return Turn { leader, deal, drift: none } }
 
   // If gifts outlasted the game, whoever moved last could simply buy it.

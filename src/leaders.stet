@@ -1,10 +1,10 @@
 import ./valley { Valley, VillageId, has_rich_market }
 
 // Each leader's bloc is the villages that keep the time of their seat.
-pub table Leader | title: Str   | seat: VillageId | mark: u8 {
-  player         | "You"        | 2               | '#'
-  abbess         | "The Abbess" | 14              | '+'
-  squire         | "The Squire" | 17              | '~'
+pub table Leader | title: Str   | mid_sentence: Str | seat: VillageId | mark: u8 {
+  player         | "You"        | "you"             | 2               | '#'
+  abbess         | "The Abbess" | "the Abbess"      | 14              | '+'
+  squire         | "The Squire" | "the Squire"      | 17              | '~'
 }
 
 pub const leader_count = 3

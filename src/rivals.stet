@@ -27,7 +27,7 @@ pub fn choose_move(game: Game) -> Move {
   }
 
   // Before his last move, the Squire pays only if the season then ends with some village's time,
-  // gift or market right other than a pass would have left it.
+  // gift, market right or pact other than a pass would have left it.
   claim if game.leader() == :squire and not game.is_last_turn() and result is :offer(_) {
     if game.after(result) returns dealt and game.after(:pass) returns passed {
       dealt.board.clocks.bells != passed.board.clocks.bells

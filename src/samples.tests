@@ -17,15 +17,24 @@ pub fn valley_with(roads: [(VillageId, VillageId, Trade)]) -> Valley {
   }
 }
 
-// An offer by any leader, in any order. Many are refused.
-pub data Bid { leader: Leader, village: VillageId, coins: Int where 0 <= it <= 40, has_right: Bool }
+// An offer by any leader, in any order. Many are refused. The leader may then sign the village.
+pub data Bid {
+  leader: Leader,
+  village: VillageId,
+  coins: Int where 0 <= it <= 40,
+  has_right: Bool,
+  signs: Bool,
+}
 
 // With an income before each bid, purses and gifts grow as large as in any game.
 pub fn board_after(seed: Int, bids: [Bid]) -> Board {
   var board = Board.new(survey.new_valley(seed))
-  for Bid { leader, village, coins, has_right } in bids {
+  for Bid { leader, village, coins, has_right, signs } in bids {
     board.collect_income()
     _ = board.make_offer(leader, Offer { village, coins, has_right }) catch _ { continue }
+    if signs and board.pact_obstacle(leader, village) is none and board.purse(leader).coins >= 3 {
+      board.sign(leader, village)
+    }
   }
 
   board

@@ -135,6 +135,11 @@ pub fn refusal(board: Board, offer: Offer, reason: Refusal) -> Text {
   match reason {
     :already_joined => "{name} already keeps your time."
     :rival_seat => "{name} is a rival's seat, and isn't for sale."
+    :under_pact => {
+      standard = board.clocks.bells[offer.village].standard
+      rival = seated_at(standard) else panic("a village under a pact keeps a leader's time")
+      "{name} has signed a pact with {rival.mid_sentence}."
+    }
     :no_road => "{name} has no road to a village on your time."
     :too_few_coins => "That takes {offer.coins.with_noun("coin", "coins")}, and you have {board.purse(:player).coins}."
     :no_right_left => "You have no market right left to give."

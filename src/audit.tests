@@ -7,7 +7,14 @@ import ./valley { Valley }
 data Chief { title: Text, mark: Text, seat: Text, coins: Int = 10, rights: Int = 2 }
 
 // `times` has the name of each village, and that of the village whose time it keeps.
-type Notes { land: Valley, times: Map<Text, Text>, chiefs: List<Chief>, moves: Int = 0 }
+type Notes {
+  land: Valley,
+  times: Map<Text, Text>,
+  chiefs: List<Chief>,
+  moves: Int = 0,
+  under_pact: Set<Text> = Set(),
+  last_pact_move: Int? = none,
+}
 
 fn Notes.new(land: Valley) -> Notes {
   Notes {
@@ -41,9 +48,21 @@ fn Notes.read_move(edit self, lines: [Str]) {
   words = terms.words().list()
   if words[1].to_int() is some(coins) { chief.coins -= coins }
   if terms.ends_with("a market right.") { chief.rights -= 1 }
-  expect chief.coins >= 0 and chief.rights >= 0
+  expect chief.coins >= 0 and chief.rights >= 0 and not @under_pact.has(words[0])
   expect lines[1].starts_with("  {words[0]} turns ") and lines[1].contains(" to {chief.seat} time ")
   @read_switches(lines[1..])
+}
+
+fn Notes.read_pact(edit self, lines: [Str]) {
+  edit chief = @chiefs[@moves % 3]
+  terms = lines[0].strip_prefix("{chief.title} paid ") else panic("it's {chief.title}'s turn")
+  village = terms.cut(' ').0
+  expect lines == ["{chief.title} paid {village} 3 coins to sign a pact."]
+  expect @times[village] == chief.seat and village != chief.seat and not @under_pact.has(village)
+  expect chief.coins >= 3 and @last_pact_move != @moves
+  chief.coins -= 3
+  @under_pact.add(village)
+  @last_pact_move = @moves
 }
 
 fn Notes.read_switches(edit self, lines: [Str]) {
@@ -55,15 +74,22 @@ fn Notes.read_switches(edit self, lines: [Str]) {
       > (before.to_int() else panic("no benefit"))
     expect @times[village] == if from == "own" { village } else { from }
     @times[village] = if to == "own" { village } else { to }
+    _ = @under_pact.swap_remove(village)
   }
 }
 
 // Villages come in the order of the alphabet, and every fourth line has their noons.
 fn Notes.check_map(self, lines: [Str]) {
   var labels = List<Text>()
-  for _, time in @times {
-    marks = (@chiefs.first_where(chief => chief.seat == time)?.mark else "").repeat(2)
-    labels.push("{marks}{@noon(time)}{marks}")
+  for village, time in @times {
+    mark = @chiefs.first_where(chief => chief.seat == time)?.mark else ""
+    labels.push(
+      if @under_pact.has(village) {
+        "{mark}[{@noon(time)}]{mark}"
+      } else {
+        "{mark}{mark}{@noon(time)}{mark}{mark}"
+      }
+    )
   }
 
   expect unaligned([lines[1], lines[5], lines[9], lines[13]]).join(" ") == labels.join(" ")
@@ -77,7 +103,8 @@ fn Notes.check_leaders(self, rows: [Text]) {
   }
 }
 
-// The villages with a road to one on Corve time, unless they keep it already or are seats.
+// The villages with a road to one on Corve time, unless they keep it already, are seats or are
+// under a pact.
 fn Notes.neighbors(self) -> List<Text> {
   var reached = Set<Text>()
   for road in @land.roads {
@@ -87,7 +114,10 @@ fn Notes.neighbors(self) -> List<Text> {
   }
 
   @times.keys().filter(name => {
-    reached.has(name) and @times[name] != "Corve" and not @chiefs.any(chief => chief.seat == name)
+    reached.has(name)
+      and @times[name] != "Corve"
+      and not @chiefs.any(chief => chief.seat == name)
+      and not @under_pact.has(name)
   })
 }
 
@@ -126,7 +156,9 @@ pub fn check_game(land: Valley, printed: Str) {
     // The prompt has no blank line after it.
     lines = paragraph.lines().filter(line => not line.starts_with("Your move: "))
     first = lines[0]
-    if first.contains(" paid ") and not first.starts_with("If ")
+    if first.ends_with(" to sign a pact.") {
+      notes.read_pact(lines)
+    } else if first.contains(" paid ") and not first.starts_with("If ")
         or first.ends_with(" made no offer.") {
       notes.read_move(lines)
     } else if first.starts_with("The season ends.") {

@@ -5,6 +5,7 @@ import ./valley { Valley, VillageId }
 pub type Command =
   | offer(Offer)
   | preview(Offer)
+  | sign(VillageId)
   | look(VillageId)
   | danger
   | map
@@ -27,10 +28,8 @@ pub fn parse(board: Board, line: Str) -> Command {
   match verb {
     "offer" | "o" => :offer(parse_offer(board, rest))
     "try" | "t" => :preview(parse_offer(board, rest))
-    "look" | "l" => {
-      [name] = rest else fail Mistake.no_village
-      :look(parse_village(board.land, name))
-    }
+    "sign" | "s" => :sign(parse_lone_village(board.land, rest))
+    "look" | "l" => :look(parse_lone_village(board.land, rest))
     "danger" | "d" if rest.is_empty() => :danger
     "map" | "m" if rest.is_empty() => :map
     "pass" | "p" if rest.is_empty() => :pass
@@ -58,6 +57,11 @@ fn parse_offer(board: Board, words: [Str]) -> Offer {
     [coins] => Offer { village, coins: parse_coins(coins) }
     else => fail Mistake.bad_terms
   }
+}
+
+fn parse_lone_village(land: Valley, words: [Str]) -> VillageId {
+  [name] = words else fail Mistake.no_village
+  parse_village(land, name)
 }
 
 fn parse_village(land: Valley, word: Str) -> VillageId {

@@ -27,6 +27,7 @@ test "a market right can be given by its first letter" {
 
 test "the other commands" {
   expect read_line("look r") == :look(17)
+  expect read_line(each("sign hythe", "S h")) == :sign(7)
   expect ["map", "pass", "help", "quit"].map(read_line) == [:map, :pass, :help, :quit]
   expect read_line(each("danger", "D")) == :danger
 }
@@ -39,7 +40,7 @@ fn help_examples() -> List<Text> {
 
 test "each word in the help's commands can be cut to its first letter, unless the help says not" {
   examples = help_examples()
-  expect examples.size >= 9
+  expect examples.size >= 11
   var spelled_out = List<Text>()
   for example in examples {
     command = read_line(example)
@@ -56,6 +57,7 @@ test "a slip is never taken for a move" {
   expect read_line(each("", "dance", "pass garth", "q")) fails :unknown_command
   expect read_line(each("danger garth", "dang")) fails :unknown_command
   expect read_line(each("offer", "offer 5", "offer garthe 5", "look", "look a b")) fails :no_village
+  expect read_line(each("sign", "sign zeal", "sign hythe 3")) fails :no_village
 }
 
 test "coins are a whole number that isn't negative" {

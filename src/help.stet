@@ -1,4 +1,5 @@
 // The rules and the commands, in the player's words.
+import ./board { pact_price }
 import ./game { season_count }
 import ./valley { pride }
 
@@ -15,7 +16,7 @@ pub fn welcome(seed: Int) -> Text {
     """
 }
 
-pub const prompt = "Your move: offer VILLAGE, try VILLAGE, look VILLAGE, pass, map, help or quit."
+pub const prompt = "Your move: offer, try, sign or look VILLAGE; danger, pass, map, help or quit."
 
 pub fn rules() -> Text {
   """
@@ -34,6 +35,7 @@ pub fn rules() -> Text {
       offer garth right    give it a market right, and any coins that it still wants
       offer garth 3 right  give it 3 coins and a market right
       try garth            see what an offer would do, on any of the terms above
+      sign hythe           pay Hythe {pact_price} coins for a pact, and still have your move
       look garth           see what each time is worth to a village
       danger               see the rival offers that could cost you households now
       map                  see the map and the prices again
@@ -41,6 +43,12 @@ pub fn rules() -> Text {
       quit                 leave the game
     First letters will do, as in "o g 3 r", but you have to spell out quit.
     A refused offer doesn't cost your turn.
+
+    Before your move you can sign one pact a season, with a village on your time,
+    and so can your rivals. The coins are added to its gift, and the map shows its
+    noon in brackets. Nobody may bargain with a village under a pact, but it can
+    still be tipped, or drift away. The pact outlasts the gift, and ends as soon as
+    the village switches, with no refund.
 
     The danger table tries each offer that a rival could afford now, at its price,
     with a market right only if coins won't do. It's no forecast: a rival may pay

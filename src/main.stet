@@ -39,6 +39,14 @@ fn player_turn(edit game: Game, edit input: io.Reader) -> Turn? {
         continue
       }
       :pass => return game.play(:pass) catch _ { panic("a pass is never refused") }
+      :sign(village) => {
+        game.sign(village) catch reason {
+          say([views.pact_refusal(game.board, village, reason)])
+          continue
+        }
+
+        say([story.pact(game, village)])
+      }
       :preview(offer) => say(views.preview(game.board, offer))
       :look(village) => say(views.accounts(game.board, village))
       :danger => say([views.danger_table(game.board)])

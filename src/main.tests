@@ -24,12 +24,13 @@ test "a player who only passes loses" with scenarios {
 
 type Coins = Int where 0 <= it <= 20
 
-// An offer as it's typed. Many are refused, and the player then goes on to the next.
-data Bid { village: VillageId, coins: Coins?, has_right: Bool }
+// A pact and an offer as they're typed. Many are refused, and the player then goes on to the next.
+data Bid { pact: VillageId?, village: VillageId, coins: Coins?, has_right: Bool }
 
 fn Bid.line(self) -> Text {
   coins = @coins.map(count => " {count}") else ""
-  "offer {survey.plot(@village).name}{coins}{if @has_right { " right" } else { "" }}\n"
+  pact = @pact.map(village => "sign {survey.plot(village).name}\n") else ""
+  "{pact}offer {survey.plot(@village).name}{coins}{if @has_right { " right" } else { "" }}\n"
 }
 
 fn audit_game(seed: Int, offers: Str) -> Text {
@@ -143,12 +144,13 @@ test "an accepted offer tips its partners, and comes out of the purse" with scen
   })
 }
 
-test "nothing but an accepted offer or a pass changes the game" with scenarios {
+test "nothing but a pact, an accepted offer or a pass changes the game" with scenarios {
   with_game(() => {
     moves = "offer garth\n" + "pass\n".repeat(5)
     idle =
       "help\nmap\nd\nlook g\ntry h\noffer g 5\noffer g 11\noffer ripe\noffer alder\n\nnonsense\n"
-    expect transcript(idle + moves).cut_text("You paid").1
+    refused_pacts = "sign garth\nsign corve\nsign\n"
+    expect transcript(idle + refused_pacts + moves).cut_text("You paid").1
       == transcript(moves).cut_text("You paid").1
   })
 }
@@ -261,6 +263,52 @@ test "try ends with the worst that one rival offer could then do" with scenarios
       "You'd have 20 households, or 15 without gifts.",
       "Then one rival offer could cost you 17.",
     ]
+  })
+}
+
+test "sign makes one pact a season, or gives the first reason why not" with scenarios {
+  with_game(() => {
+    expect answers(7, "sign garth\nsign orton\nsign corve\n")[..3] == [
+      "Garth doesn't keep your time.",
+      "Orton doesn't keep your time.",
+      "Corve is your seat, and needs no pact.",
+    ]
+    told = answers(
+      7,
+      "offer garth\ns h\nsign hythe\nsign lydd\nsign corve\nsign brill\noffer hythe\npass\nsign dunmow\n",
+    )
+    expect told[1..7] == [
+      "You paid Hythe 3 coins to sign a pact.",
+      "Hythe has already signed.",
+      "You can sign only one pact a season.",
+      "Corve is your seat, and needs no pact.",
+      "Brill doesn't keep your time.",
+      "Hythe already keeps your time.",
+    ]
+    expect told[7].starts_with("You made no offer.\n")
+    expect told[8] == "You paid Dunmow 3 coins to sign a pact."
+  })
+}
+
+test "a pact takes its village out of the danger table, and shows on the map" with scenarios {
+  with_game(() => {
+    told = answers(7, "offer garth\nsign lydd\ndanger\nmap\n")
+    expect told[2].lines() == [
+      "Rival         Village  Payment                      You'd lose",
+      "~ The Squire  Hythe    10 coins and a market right          13",
+      "+ The Abbess  Garth    3 coins                               1",
+    ]
+    expect told[3].lines()
+      .has("++12:06++       ++12:06++       #[12:00]#       ~~11:54~~         11:52")
+    expect told[3].lines().has("# You                 16             15      7       2")
+  })
+}
+
+test "the prompt names every command" with scenarios {
+  with_game(() => {
+    expect transcript("")
+      .lines()
+      .has("Your move: offer, try, sign or look VILLAGE; danger, pass, map, help or quit.")
   })
 }
 

@@ -1,5 +1,5 @@
-// Draws the valley. Each village shows when it rings noon, inside its leader's marks, and each road
-// shows its trade, with a double line if both ends agree.
+// Draws the valley. Each village shows when it rings noon, inside its leader's marks and in
+// brackets if it's under a pact. Each road shows its trade, with a double line if both ends agree.
 import ./board { Board }
 import ./leaders { seated_at }
 import ./survey { plot }
@@ -33,13 +33,14 @@ fn corner(village: VillageId) -> (Int, Int) {
 }
 
 fn draw_village(edit canvas: Canvas, board: Board, village: VillageId) {
-  standard = board.clocks.bells[village].standard
-  mark = seated_at(standard)?.mark else ' '
+  bell = board.clocks.bells[village]
+  mark = seated_at(bell.standard)?.mark else ' '
   name = board.land.villages[village].name
   label: Text = if seated_at(village) is none { name } else { name.upper_ascii() }
+  noon = board.land.noon(bell.standard)
   (x, y) = corner(village)
   canvas.write(x, y, centered(label, mark))
-  canvas.write(x, y + 1, centered(board.land.noon(standard), mark))
+  canvas.write(x, y + 1, centered(if bell.has_pact { "[{noon}]" } else { noon }, mark))
 }
 
 fn centered(text: Str, fill: u8) -> Text {

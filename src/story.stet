@@ -1,6 +1,6 @@
 // Tells what happened: each turn, and how the game ended.
 import unicode
-import ./board { Board, Deal, Offer, income }
+import ./board { Board, Deal, Offer, income, pact_price }
 import ./clocks { Switch }
 import ./game { Game, Turn, is_sole_winner, season_count }
 import ./leaders { Leader, seated_at }
@@ -47,6 +47,12 @@ pub fn turn(game: Game, played: Turn) -> List<Text> {
   }
 
   lines
+}
+
+// Tells of a pact that the leader whose turn it is has just signed.
+pub fn pact(game: Game, village: VillageId) -> Text {
+  name = game.board.land.villages[village].name
+  "{game.leader().title} paid {name} {pact_price} coins to sign a pact."
 }
 
 fn season_end(game: Game) -> Text {

@@ -1,6 +1,6 @@
 // What the player is shown to help them choose a move.
 import unicode
-import ./board { Board, Offer, Refusal }
+import ./board { Board, Offer, PactRefusal, Refusal }
 import ./clocks { Bell }
 import ./danger
 import ./leaders { Leader, seated_at }
@@ -147,5 +147,15 @@ pub fn refusal(board: Board, offer: Offer, reason: Refusal) -> Text {
       price = Offer { ..offer, coins: board.price(:player, offer.village, offer.has_right) }
       "{name} would be no better off. It wants {story.payment(price)}."
     }
+  }
+}
+
+pub fn pact_refusal(board: Board, village: VillageId, reason: PactRefusal) -> Text {
+  name = board.land.villages[village].name
+  match reason {
+    :not_in_bloc => "{name} doesn't keep your time."
+    :own_seat => "{name} is your seat, and needs no pact."
+    :already_signed => "{name} has already signed."
+    :second_this_season => "You can sign only one pact a season."
   }
 }

@@ -4,9 +4,11 @@ set -e
 
 "$PROGRAM" --help | grep -q -e --seed
 
-# Each season the player looks around, and then takes the first deal that's accepted.
+# Each season the player looks around, signs the first pact that's allowed, and then takes
+# the first deal that's accepted.
 season() {
-  printf 'help\nlook corve\ntry garth right\n'
+  printf 'help\nlook corve\ntry garth right\ndanger\n'
+  for village in a b d e f g h i j k l m n p q; do echo "sign $village"; done
   for village in a b d e f g h i j k l m n p q; do echo "offer $village"; done
   echo pass
 }

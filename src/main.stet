@@ -58,6 +58,11 @@ fn player_turn(edit game: Game, edit input: io.Reader) -> Turn? {
 }
 
 fn rival_turn(edit game: Game) -> Turn {
+  if rivals.choose_pact(game) is some(village) {
+    game.sign(village) catch _ { panic("a rival only asks for pacts that are allowed") }
+    say([story.pact(game, village)])
+  }
+
   game.play(rivals.choose_move(game)) catch _ { panic("a rival only makes offers that are taken") }
 }
 

@@ -2,6 +2,7 @@
 import server/scenarios { becomes_true, run_command, start_command }
 import ./audit
 import ./board { Offer }
+import ./samples { play_as_computer }
 import ./valley { VillageId }
 
 fn with_game(scene: fn()) { scenarios.run(main, autostart: false, scene) }
@@ -47,7 +48,11 @@ test "every map, score and verdict is what the story told" (seed: Int, bids: [Bi
 
 test "any of the leaders can win, or they can tie" with scenarios {
   (seed, offers, verdict) = each(
-    (1312, "offer brill\noffer lydd right\noffer marden right\n", "Corve time. You win!"),
+    (
+      7,
+      "o garth right\no elham\no quarley\no garth\no dunmow\no quarley\n",
+      "Corve time. You win!",
+    ),
     (2, "", "Orton time. The Abbess wins."),
     (1, "", "Ripe time. The Squire wins."),
     (38, "", "Orton time and Ripe time. It's a tie."),
@@ -62,7 +67,9 @@ fn squire_in_season(seed: Int, season: Int) -> List<Text> {
   paragraphs = audit_game(seed, "").split_text("\n\n").list()
   var told = List<Text>()
   for at, paragraph in paragraphs {
-    if paragraph.starts_with("The Squire ") { told.push("{paragraph}\n{paragraphs[at + 1]}") }
+    if paragraph.starts_with("The Squire ") and not paragraph.ends_with(" to sign a pact.") {
+      told.push("{paragraph}\n{paragraphs[at + 1]}")
+    }
   }
 
   told[season - 1].lines().map(line => "{line}")
@@ -79,7 +86,7 @@ test "the Squire passes rather than pay a village that would leave at once" with
 }
 
 test "if the Squire's best deal would come to nothing, he makes the next best" with scenarios {
-  // In both valleys, Lydd would take his payment and go straight back to Orton time.
+  // In both valleys, Lydd would take his payment and leave again as the season ends.
   with_game(() => {
     expect squire_in_season(145, 2) == [
       "The Squire paid Dunmow a market right.",
@@ -87,9 +94,9 @@ test "if the Squire's best deal would come to nothing, he makes the next best" w
       "  Elham tips from its own noon to Ripe time (benefit 0 -> 1).",
       season_ends,
     ]
-    expect squire_in_season(0, 5) == [
-      "The Squire paid Quarley 10 coins.",
-      "  Quarley turns from Orton time to Ripe time (benefit 9 -> 10).",
+    expect squire_in_season(49, 5) == [
+      "The Squire paid Elham 2 coins.",
+      "  Elham turns from its own noon to Ripe time (benefit 0 -> 1).",
       season_ends,
     ]
   })
@@ -98,11 +105,25 @@ test "if the Squire's best deal would come to nothing, he makes the next best" w
 test "the Squire may pay just to make a village forfeit a rival's right" with scenarios {
   // The map ends as it would after a pass, but Pluck no longer has the Abbess's market right.
   with_game(() => {
-    expect squire_in_season(844, 2) == [
-      "The Squire paid Pluck 12 coins and a market right.",
-      "  Pluck turns from Orton time to Ripe time (benefit 7 -> 8).",
+    expect squire_in_season(493, 4) == [
+      "The Squire paid Pluck 13 coins.",
+      "  Pluck turns from Orton time to Ripe time (benefit 4 -> 5).",
       season_ends,
-      "  Pluck turns from Ripe time to Orton time (benefit 2 -> 3).",
+      "  Pluck turns from Ripe time to Orton time (benefit -2 -> 0).",
+    ]
+  })
+}
+
+test "the Squire may pay just to end a rival's pact" with scenarios {
+  // Every time, gift and right ends as it would after a pass, but Brill is no longer under a pact.
+  with_game(() => {
+    expect squire_in_season(1388, 4) == [
+      "The Squire paid Garth 19 coins.",
+      "  Garth turns from Orton time to Ripe time (benefit 10 -> 11).",
+      season_ends,
+      "  Brill turns from Orton time to its own noon (benefit -1 -> 0).",
+      "  Garth turns from Ripe time to Orton time (benefit 1 -> 4).",
+      "  Brill turns from its own noon to Orton time (benefit 0 -> 5).",
     ]
   })
 }
@@ -110,20 +131,21 @@ test "the Squire may pay just to make a village forfeit a rival's right" with sc
 test "the Squire's last deal may come to nothing, if no move would end better" with scenarios {
   with_game(() => {
     expect squire_in_season(0, 6) == [
-      "The Squire paid Lydd 8 coins.",
-      "  Lydd turns from Orton time to Ripe time (benefit 3 -> 9).",
+      "The Squire paid Lydd 18 coins.",
+      "  Lydd turns from Orton time to Ripe time (benefit 7 -> 15).",
       "A whistle sounds down the valley, and the last of the gifts is spent.",
-      "  Lydd turns from Ripe time to Orton time (benefit 1 -> 3).",
+      "  Lydd turns from Ripe time to Orton time (benefit -3 -> 7).",
+      "  Quarley turns from Orton time to its own noon (benefit -1 -> 0).",
     ]
   })
 }
 
 test "the Squire doesn't throw the game away with the last move" with scenarios {
   (seed, offers) = each(
-    // He wins by passing. Buying Hythe would break up Corve's bloc, and hand Garth to Orton.
-    (1424, "o garth\no ickle right\no elham right\no hythe\no brill\no garth\n"),
-    // He wins by buying Elham, which stays. Quarley is larger, but would leave with its gift spent.
-    (236, ""),
+    // He wins by passing, and wouldn't by buying Lydd, which looks the most promising.
+    (259, "o brill\no brill right\no garth\no lydd right\no fenny\no alder\n"),
+    // He wins by buying Lydd, which costs Orton Garth too. Quarley is larger, but wouldn't win.
+    (1880, ""),
   )
   with_game(() => {
     expect audit_game(seed, offers).ends_with(" The Squire wins.\n")
@@ -131,7 +153,7 @@ test "the Squire doesn't throw the game away with the last move" with scenarios 
 }
 
 test "the Squire takes a tie if no last move would win" with scenarios {
-  with_game(() => { expect audit_game(1043, "").ends_with(" It's a tie.\n") })
+  with_game(() => { expect audit_game(2393, "").ends_with(" It's a tie.\n") })
 }
 
 test "an accepted offer tips its partners, and comes out of the purse" with scenarios {
@@ -159,7 +181,7 @@ test "map, look, try and a refusal all answer about the game as it stands" with 
   // In the second season, only what's left of its gift holds Garth.
   var game = Game.new(survey.new_valley(7))
   _ = game.play(:offer(Offer { village: 6, coins: 10 }))
-  while game.leader() != :player { _ = game.play(rivals.choose_move(game)) }
+  while game.leader() != :player { play_as_computer(edit game) }
   expect game.board.households(:player) != game.board.without_gifts().households(:player)
 
   (command, answer) = each(
@@ -176,11 +198,13 @@ test "map, look, try and a refusal all answer about the game as it stands" with 
 }
 
 test "a neighbor that holds a rival's large gift is still listed" with scenarios {
-  moves = "offer hythe right\noffer marden right\noffer dunmow\noffer brill\ntry hythe\n"
+  // Pluck holds 12 of the Squire's coins.
+  moves =
+    "o hythe right\ns hythe\no dunmow right\ns dunmow\no quarley\ns lydd\no pluck\ntry pluck\n"
   with_game(() => {
-    printed = audit_game(113, moves)
-    expect printed.contains("\nHythe     Ripe time              5      6\n")
-    expect printed.contains("\nIf you paid Hythe 6 coins:\n")
+    printed = audit_game(2312, moves)
+    expect printed.contains("\nPluck     Ripe time              5      9\n")
+    expect printed.contains("\nIf you paid Pluck 9 coins:\n")
   })
 }
 
@@ -304,6 +328,28 @@ test "a pact takes its village out of the danger table, and shows on the map" wi
   })
 }
 
+test "the computer leaders sign before they move, and their pacts bar the player" with scenarios {
+  with_game(() => {
+    told = answers(
+      59,
+      "offer garth\nsign lydd\noffer fenny right\noffer jevon\ntry marden\noffer marden 99 right\nsign marden\n",
+    )
+    expect told[2].split_text("\n\n").list()[1..5].map(paragraph => paragraph.cut('\n').0) == [
+      "The Abbess paid Jevon 3 coins to sign a pact.",
+      "The Abbess paid Fenny a market right.",
+      "The Squire paid Marden 3 coins to sign a pact.",
+      "The Squire paid Hythe a market right.",
+    ]
+    expect told[2].contains("\n+[12:06]+       ++12:06++       #[12:00]#       ~[11:55]~   ")
+    expect told[3..7] == [
+      "Jevon has signed a pact with the Abbess.",
+      "Marden has signed a pact with the Squire.",
+      "Marden has signed a pact with the Squire.",
+      "Marden doesn't keep your time.",
+    ]
+  })
+}
+
 test "the prompt names every command" with scenarios {
   with_game(() => {
     expect transcript("")
@@ -315,7 +361,7 @@ test "the prompt names every command" with scenarios {
 test "the computer leaders play the moves that they choose, to the end" with scenarios {
   var game = Game.new(survey.new_valley(7))
   while not game.is_over() {
-    _ = game.play(if game.leader() == :player { :pass } else { rivals.choose_move(game) })
+    if game.leader() == :player { _ = game.play(:pass) } else { play_as_computer(edit game) }
   }
 
   with_game(() => {

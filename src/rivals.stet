@@ -1,12 +1,31 @@
-// How a computer leader chooses a move. It looks for tipping points by trying each offer that it
-// can afford on a copy of the board, and watching who follows.
+// How a computer leader chooses a pact and a move. It looks for tipping points by trying each offer
+// that it can afford on a copy of the board, and watching who follows.
 import ./board { Board, Offer, would_be_taken }
+import ./danger
 import ./game { Game, Move, is_allowed, is_sole_winner, is_winner, season_count }
 import ./leaders { Leader }
 import ./valley { VillageId, village_count }
 
 // The coins that a leader would give for one more market right.
 const coins_per_right = 12
+
+// The fewest households that a leader would sign a pact to keep.
+const loss_worth_a_pact = 4
+
+// The village to sign before the move: the first of the leader's own that it would hurt to lose.
+// After the last move, no rival is left to guard against.
+pub fn choose_pact(game: Game) -> VillageId? {
+  require not game.has_signed
+
+  if game.is_last_turn() { return none }
+  leader = game.leader()
+  threats = danger.threats(game.board, leader)
+  threat = try threats.first_where(each => {
+    game.board.is_in_bloc(leader, each.offer.village) and each.loss >= loss_worth_a_pact
+  })
+
+  threat.offer.village
+}
 
 spec fn ends_no_worse(chosen: Board, other: Board, leader: Leader) -> Bool {
   (if is_sole_winner(other, leader) { is_sole_winner(chosen, leader) })

@@ -1,4 +1,4 @@
-import ./samples { valley_with }
+import ./samples { play_as_computer, valley_with }
 import ./survey
 import ./valley { Trade, VillageId }
 
@@ -65,9 +65,49 @@ test "a leader who can afford no neighbor passes" {
   expect choose_move(Game.new(valley_with([(2, 16, 1)]))) == :pass
 }
 
-test "a computer leader's offers are never refused" (seed: Int) {
+// On the Abbess's second turn, she has bought village 13 with a market right, and it has tipped 12.
+// The other leaders have these roads to them.
+fn abbess_with(households: [Int; 2], roads: [(VillageId, VillageId, Trade)]) -> Game {
+  var land = valley_with([(14, 13, 3), (14, 12, 4), (13, 12, 4)] + roads)
+  land.villages[12].households = households[0]
+  land.villages[13].households = households[1]
+  var game = Game.new(land)
+  _ = game.play(:pass)
+  _ = game.play(:offer(Offer { village: 13, has_right: true }))
+  for _ in 0..2 { _ = game.play(:pass) }
+  game
+}
+
+test "a leader signs to keep four households from either rival, but not three" {
+  rival: VillageId = each(2, 17)
+  expect choose_pact(abbess_with([4, 1], [(12, rival, 6)])) == 12
+  expect choose_pact(abbess_with([3, 9], [(12, rival, 6)])) is none
+}
+
+test "a leader signs the village whose loss would cost the most, with those that would follow" {
+  expect choose_pact(abbess_with([4, 1], [(12, 17, 6), (13, 17, 6)])) == 13
+}
+
+test "a leader signs in the last season, but not on the last turn" {
+  var game = Game.new(survey.new_valley(1))
+  while not game.is_last_turn() {
+    if game.leader() == :player { _ = game.play(:pass) } else { play_as_computer(edit game) }
+  }
+
+  expect danger.threats(game.board, :squire).any(threat => {
+    threat.loss >= 4 and game.board.is_in_bloc(:squire, threat.offer.village)
+  })
+
+  expect choose_pact(game) is none
+
+  var earlier = abbess_with([4, 1], [(12, 17, 6)])
+  for _ in 0..4 * 3 { _ = earlier.play(:pass) }
+  expect earlier.is_last_season() and choose_pact(earlier) == 12
+}
+
+test "a computer leader's pacts and offers are never refused" (seed: Int) {
   var game = Game.new(survey.new_valley(seed))
-  while not game.is_over() { _ = game.play(choose_move(game)) }
+  while not game.is_over() { play_as_computer(edit game) }
 }
 
 // How many of the first `games` valleys each leader wins. A thrifty player just buys whichever
@@ -77,17 +117,12 @@ fn wins(games: Int, is_player_thrifty: Bool) -> List<Int> {
   for seed in 0..games {
     var game = Game.new(survey.new_valley(seed))
     while not game.is_over() {
-      move: Move = if is_player_thrifty and game.leader() == :player {
-        if affordable_offers(game).min_by(offer => offer.coins) is some(offer) {
-          :offer(offer)
-        } else {
-          :pass
-        }
+      if is_player_thrifty and game.leader() == :player {
+        cheapest = affordable_offers(game).min_by(offer => offer.coins)
+        _ = game.play(if cheapest is some(offer) { :offer(offer) } else { :pass })
       } else {
-        choose_move(game)
+        play_as_computer(edit game)
       }
-
-      _ = game.play(move)
     }
 
     for winner in game.winners() { counts[Int(winner)] += 1 }

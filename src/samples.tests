@@ -1,6 +1,8 @@
 // Valleys that are small enough to work out by hand, and boards that random play has led to.
 import ./board { Board, Offer }
+import ./game { Game }
 import ./leaders { Leader, seated_at }
+import ./rivals
 import ./survey
 import ./valley { Road, Trade, Valley, Village, VillageId, village_count }
 
@@ -38,4 +40,10 @@ pub fn board_after(seed: Int, bids: [Bid]) -> Board {
   }
 
   board
+}
+
+// Plays a whole turn as the computer would, whoever's it is.
+pub fn play_as_computer(edit game: Game) {
+  if rivals.choose_pact(game) is some(village) { game.sign(village) }
+  _ = game.play(rivals.choose_move(game))
 }

@@ -1,5 +1,4 @@
-import ./rivals
-import ./samples { valley_with }
+import ./samples { play_as_computer, valley_with }
 import ./survey
 
 test "a deal is told with each village that it tips" {
@@ -35,7 +34,7 @@ test "the verdict names the winner, or a tie" {
 
 test "the survivors are the standards that are still rung" (seed: Int) {
   var game = Game.new(survey.new_valley(seed))
-  while not game.is_over() { _ = game.play(rivals.choose_move(game)) }
+  while not game.is_over() { play_as_computer(edit game) }
   survived = survivors(game.board)
   expect Set.of(survived.map(survivor => survivor.standard))
     == Set.of(game.board.clocks.bells.map(bell => bell.standard))

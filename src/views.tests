@@ -1,6 +1,5 @@
 import ./game { Game }
-import ./rivals
-import ./samples { Bid, board_after, valley_with }
+import ./samples { Bid, board_after, play_as_computer, valley_with }
 import ./survey
 
 // Village 3 costs 4 coins, and tips village 4, which then helps to hold it.
@@ -89,7 +88,7 @@ test "a preview's figure without gifts counts a village that a market right woul
 
 test "a preview tells what the offer then does, and what's left if the railway comes" (seed: Int) {
   var game = Game.new(survey.new_valley(seed))
-  while not game.is_last_season() { _ = game.play(rivals.choose_move(game)) }
+  while not game.is_last_season() { play_as_computer(edit game) }
   for village in game.board.neighbors(:player) {
     offer = Offer { village, coins: game.board.purse(:player).coins }
     var played = copy game

@@ -350,6 +350,73 @@ test "the computer leaders sign before they move, and their pacts bar the player
   })
 }
 
+// The villages that the last map shows under a pact, each with its leader's mark.
+fn signed_on_last_map(printed: Str) -> List<Text> {
+  drawn = printed.split_text("\n\n").list().last_where(paragraph => paragraph.contains("CORVE"))
+    else panic("there's no map")
+  lines = drawn.lines()
+  noons = [lines[1], lines[5], lines[9], lines[13]].join(" ")
+  var signed = List<Text>()
+  for village, noon in noons.words().list() {
+    if noon.contains("[") { signed.push("{noon[..1]}{survey.plot(village).name}") }
+  }
+
+  signed
+}
+
+test "a pact ends when its village tips or drifts, even if it comes straight back" with scenarios {
+  (seed, moves, switches, signed) = each(
+    (
+      94,
+      "offer brill\nsign brill\noffer dunmow\n",
+      "Brill tips from Corve time to Orton time (benefit 2 -> 4).",
+      "+Kersey",
+    ),
+    (
+      36,
+      "offer hythe\nsign garth\noffer kersey right\n",
+      "Garth turns from Corve time to its own noon (benefit -2 -> 0).",
+      "+Fenny",
+    ),
+    (
+      1019,
+      "offer brill\nsign garth\noffer fenny right\noffer lydd right\noffer dunmow\n",
+      "Garth tips from Orton time to Corve time (benefit 2 -> 3).",
+      "+Fenny +Kersey",
+    ),
+    (
+      59,
+      "offer garth\nsign lydd\noffer fenny right\nsign brill\noffer fenny right\n",
+      "Jevon tips from its own noon to Orton time (benefit 0 -> 2).",
+      "#Brill ~Hythe ~Marden",
+    ),
+  )
+  with_game(() => {
+    last = answers(seed, moves)[moves.count("\n") - 1]
+    expect last.contains("\n  {switches}\n")
+    expect signed_on_last_map(last).join(" ") == signed
+    _ = audit_game(seed, moves)
+  })
+}
+
+test "all three leaders can sign in the same season" with scenarios {
+  with_game(() => {
+    told = answers(28, "offer brill\nsign hythe\noffer alder right\n")
+    expect signed_on_last_map(told[2]) == ["#Hythe", "~Ickle", "+Kersey"]
+  })
+}
+
+test "pacts can win the game, and the final map marks them" with scenarios {
+  moves = "offer brill right\nsign brill\noffer marden right\nsign marden\noffer dunmow\n"
+    + "sign hythe\noffer quarley\nsign quarley\noffer garth\noffer pluck\n"
+  with_game(() => {
+    printed = audit_game(54, moves)
+    expect signed_on_last_map(printed) == ["#Hythe", "#Marden", "#Quarley"]
+    expect printed.contains("\nCorve time  12:00  # You                6          20\n")
+    expect printed.ends_with(" You win!\n")
+  })
+}
+
 test "the prompt names every command" with scenarios {
   with_game(() => {
     expect transcript("")

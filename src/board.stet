@@ -1,7 +1,7 @@
 // The valley as it stands between moves, and the offers that leaders make in it.
 import ./clocks {
   Bell, Clocks, Spending, Switch, after_spending, after_switch, are_free_choices, is_at_rest,
-  is_true_account, keeps_own_market, replayed, would_gain,
+  is_signing, is_true_account, keeps_own_market, replayed, would_gain,
 }
 import ./leaders { Leader, are_seats_secure, leader_count, seated_at }
 import ./valley { Valley, VillageId, village_count }
@@ -187,6 +187,9 @@ pub fn Board.make_offer(edit self, leader: Leader, offer: Offer) -> Deal {
   // A neighbor takes any offer that the leader can pay, if and only if it strictly gains by it.
   claim succeeds == would_be_taken(old self, leader, offer)
 
+  // No price buys a village that's under a pact.
+  claim if (old @clocks.bells)[offer.village].has_pact { fails }
+
   // An offer that's refused costs nothing and changes nothing.
   claim if fails { self == old self }
   claim if fails Refusal(reason) { is_first_reason(old self, leader, offer, reason) }
@@ -247,9 +250,21 @@ pub fn Board.pact_obstacle(self, leader: Leader, village: VillageId) -> PactRefu
   none
 }
 
+// Three coins have gone from the leader's purse to the village's gift, and it's under a pact.
+// Nothing else has changed.
+pub spec fn is_paid_pact(before: Board, after: Board, leader: Leader, village: VillageId) -> Bool {
+  after.land == before.land
+    and is_signing(before.clocks.bells, after.clocks.bells, village, 3)
+    and every other: Leader {
+      after.purse(other).coins == before.purse(other).coins - (if other == leader { 3 } else { 0 })
+        and after.purse(other).rights == before.purse(other).rights
+    }
+}
+
 // The coins only make the village happier where it is, so nobody has anything to reconsider.
 pub fn Board.sign(edit self, leader: Leader, village: VillageId) {
-  require @pact_obstacle(leader, village) is none and @purse(leader).coins >= pact_price
+  proved require @pact_obstacle(leader, village) is none and @purse(leader).coins >= pact_price
+  claim is_paid_pact(old self, self, leader, village)
 
   @purses[Int(leader)].coins -= pact_price
   @clocks.sign(village, pact_price)

@@ -218,6 +218,12 @@ pub fn Clocks.settle(edit self, land: Valley) -> List<Switch> {
   // Nobody is paid for following others.
   claim every village in 0..village_count { @bells[village].gift <= (old @bells)[village].gift }
 
+  // A pact ends exactly when its village switches, even if it comes back.
+  claim every village in 0..village_count {
+    @bells[village].has_pact
+      == ((old @bells)[village].has_pact and every switch in result { switch.village != village })
+  }
+
   // Nothing tips a village whose own market is worth as much as all of its trade.
   claim every village in 0..village_count {
     if has_rich_market(land, village) and keeps_own_market(old @bells, village) {
@@ -237,8 +243,24 @@ pub fn Clocks.settle(edit self, land: Valley) -> List<Switch> {
   }
 }
 
+// The village has these coins more in its gift, and a pact. Nothing else has changed.
+pub spec fn is_signing(before: Bells, after: Bells, village: VillageId, coins: Int) -> Bool {
+  every other in 0..village_count {
+    if other == village {
+      after[other].standard == before[other].standard
+        and after[other].gift == before[other].gift + coins
+        and after[other].has_market == before[other].has_market
+        and after[other].has_pact
+    } else {
+      after[other] == before[other]
+    }
+  }
+}
+
 // The village takes the coins, and signs a pact with the leader whose time it keeps.
 pub fn Clocks.sign(edit self, village: VillageId, coins: Size) {
+  claim is_signing(old @bells, @bells, village, coins)
+
   edit bell = @bells[village]
   bell.gift += coins
   bell.has_pact = true

@@ -1,7 +1,7 @@
 // Turns and seasons, until the railway comes.
 import ./board {
-  Board, Deal, Offer, PactRefusal, Refusal, after_deal, income, is_first_reason, is_true_deal,
-  would_be_taken,
+  Board, Deal, Offer, PactRefusal, Refusal, after_deal, income, is_first_reason, is_paid_pact,
+  is_true_deal, pact_price, would_be_taken,
 }
 import ./clocks { Switch, after_spending, are_free_choices, replayed }
 import ./leaders { Leader, are_seats_secure, leader_count }
@@ -21,10 +21,16 @@ pub type Game {
   turns_taken: Int where 0 <= it <= turn_count,
   pub readonly has_signed: Bool = false,  // Whether the leader has signed a pact on this turn.
 }
+  // Whoever may still sign this season can pay for it, so no pact is refused for want of coins.
+  claim every leader: Leader {
+    if @turns_taken < turn_count and Int(leader) >= @turns_taken % leader_count + Int(@has_signed) {
+      @board.purse(leader).coins >= pact_price
+    }
+  }
 
 pub fn Game.new(take land: Valley) -> Game {
   proved require are_seats_secure(land)
-  claim result.leader() == :player and not result.is_over()
+  claim result.leader() == :player and not result.is_over() and not result.has_signed
 
   // Nobody starts with more than anyone else.
   claim every leader: Leader { result.board.purse(leader) == result.board.purse(:player) }
@@ -44,9 +50,27 @@ pub fn Game.is_last_turn(self) -> Bool { @turns_taken == turn_count - 1 }
 // Whose turn it is.
 pub fn Game.leader(self) -> Leader { Leader.all[@turns_taken % leader_count] }
 
+// The first reason why the leader whose turn it is can't sign this village, if there is one.
+pub spec fn reason_not_to_sign(game: Game, village: VillageId) -> PactRefusal? {
+  bell = game.board.clocks.bells[village]
+  if bell.standard != game.leader().seat { return :not_in_bloc }
+  if village == game.leader().seat { return :own_seat }
+  if bell.has_pact { return :already_signed }
+  if game.has_signed { :second_this_season } else { none }
+}
+
 // Every leader signs through here, on their one turn of the season. They still have their move.
 pub fn Game.sign(edit self, village: VillageId) {
   require not @is_over()
+
+  claim succeeds == (reason_not_to_sign(old self, village) is none)
+  claim if fails PactRefusal(reason) { reason_not_to_sign(old self, village) == reason }
+  claim if fails { self == old self }
+  claim if succeeds { is_paid_pact(old @board, @board, @leader(), village) }
+
+  // Signing doesn't take the turn, and can't be done twice in one.
+  claim @turns_taken == old @turns_taken
+  claim if succeeds { not old @has_signed and @has_signed }
 
   if @board.pact_obstacle(@leader(), village) is some(refusal) { fail refusal }
   if @has_signed { fail PactRefusal.second_this_season }
@@ -86,6 +110,10 @@ pub fn Game.play(edit self, move: Move) -> Turn {
   claim if succeeds { @turns_taken == old @turns_taken + 1 }
   claim if succeeds { @is_over() == (old self).is_last_turn() }
 
+  // Each turn may have a pact of its own, and no leader can buy a village that's under one.
+  claim if succeeds { not @has_signed }
+  claim if move is :offer(offer) and (old @board).clocks.bells[offer.village].has_pact { fails }
+
   // The reason that reaches the player is the first that applies.
   claim if fails Refusal(reason) {
     move is :offer(offer) and is_first_reason(old @board, (old self).leader(), offer, reason)
@@ -124,6 +152,7 @@ pub fn Game.play(edit self, move: Move) -> Turn {
   }
 
   leader = @leader()
+  is_last_turn = @is_last_turn()
   deal: Deal? = match move {
     :offer(offer) => @board.make_offer(leader, offer)
     :pass => none
@@ -134,7 +163,7 @@ pub fn Game.play(edit self, move: Move) -> Turn {
   if @turns_taken % leader_count != 0 { return Turn { leader, deal, drift: none } }
 
   // If gifts outlasted the game, whoever moved last could simply buy it.
-  if @is_over() {
+  if is_last_turn {
     return Turn { leader, deal, drift: @board.spend_gifts(:all_of_it) }
   }
 

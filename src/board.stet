@@ -237,6 +237,14 @@ pub fn Board.make_offer(edit self, leader: Leader, offer: Offer) -> Deal {
 
 // The board as it would stand after this offer, which has to be one that would be taken.
 pub fn Board.after(self, leader: Leader, offer: Offer) -> Board {
+  proved require would_be_taken(self, leader, offer)
+  claim result.land == @land
+  claim any deal: Deal {
+    deal.offer == offer
+      and is_true_deal(@land, @clocks.bells, leader, deal)
+      and result.clocks.bells[..] == after_deal(@clocks.bells, deal)
+  }
+
   var board = copy self
   _ = board.make_offer(leader, offer) catch _ { panic("only an offer that's taken is tried") }
   board

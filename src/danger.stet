@@ -1,17 +1,52 @@
 // Where a bloc is weak: the offers that its rivals could make now, and what each would cost it.
-import ./board { Board, Offer }
+import ./board { Board, Offer, would_be_taken }
 import ./leaders { Leader }
 import ./valley { VillageId, village_count }
 
 // A rival's offer, and the households that it would cost once the villages have settled.
 pub data Threat { rival: Leader, offer: Offer, loss: Int }
 
+// The offer would be taken, and wouldn't with a coin less. If it has a market right, the rival's
+// whole purse wouldn't do without one.
+spec fn is_plainest(board: Board, rival: Leader, offer: Offer) -> Bool {
+  coins_alone = Offer { village: offer.village, coins: board.purse(rival).coins }
+  would_be_taken(board, rival, offer)
+    and offer.coins == board.price(rival, offer.village, offer.has_right)
+    and offer.has_right != would_be_taken(board, rival, coins_alone)
+}
+
+spec fn is_threat(board: Board, leader: Leader, threat: Threat) -> Bool {
+  threat.rival != leader
+    and is_plainest(board, threat.rival, threat.offer)
+    and threat.loss > 0
+    and threat.loss
+      == board.households(leader) - board.after(threat.rival, threat.offer).households(leader)
+}
+
 // The greatest loss comes first, then the first village in the alphabet, then the rival who moves
 // first.
+spec fn rank(threat: Threat) -> (Int, Int, Int) {
+  (-threat.loss, threat.offer.village, Int(threat.rival))
+}
+
 pub fn threats(board: Board, leader: Leader) -> List<Threat> {
+  // Each is an offer that the rival could really make, with its real loss, and none is missing.
+  claim every threat: Threat { result.has(threat) == is_threat(board, leader, threat) }
+  claim every at in 1..result.size { rank(result[at - 1]) <= rank(result[at]) }
+
   var found = List<Threat>()
   for village in 0..village_count {
-    for rival in Leader.all {
+    invariant every threat: Threat {
+      found.has(threat) == (is_threat(board, leader, threat) and threat.offer.village < village)
+    }
+
+    for at, rival in Leader.all {
+      invariant every threat: Threat {
+        found.has(threat)
+          == (is_threat(board, leader, threat)
+            and (threat.offer.village, Int(threat.rival)) < (village, at))
+      }
+
       if threat_from(board, leader, rival, village) is some(threat) { found.push(threat) }
     }
   }
@@ -20,6 +55,13 @@ pub fn threats(board: Board, leader: Leader) -> List<Threat> {
 }
 
 fn threat_from(board: Board, leader: Leader, rival: Leader, village: VillageId) -> Threat? {
+  claim every threat: Threat {
+    (result == threat)
+      == (threat.rival == rival
+        and threat.offer.village == village
+        and is_threat(board, leader, threat))
+  }
+
   if rival == leader { return none }
   offer = try plainest_offer(board, rival, village)
   loss = board.households(leader) - board.after(rival, offer).households(leader)
@@ -28,6 +70,15 @@ fn threat_from(board: Board, leader: Leader, rival: Leader, village: VillageId) 
 
 // The village's price, if the rival can pay it, with a market right only if coins alone won't do.
 fn plainest_offer(board: Board, rival: Leader, village: VillageId) -> Offer? {
+  claim every offer: Offer {
+    (result == offer) == (offer.village == village and is_plainest(board, rival, offer))
+  }
+
+  // No village that the rival could buy on any terms is left untried.
+  claim every offer: Offer {
+    if offer.village == village and would_be_taken(board, rival, offer) { result is not none }
+  }
+
   if board.obstacle(rival, village) is not none { return none }
   purse = board.purse(rival)
   has_right = board.price(rival, village, false) > purse.coins

@@ -2,7 +2,9 @@
 // that it can afford on a copy of the board, and watching who follows.
 import ./board { Board, Offer, would_be_taken }
 import ./danger
-import ./game { Game, Move, is_allowed, is_sole_winner, is_winner, season_count }
+import ./game {
+  Game, Move, is_allowed, is_sole_winner, is_winner, reason_not_to_sign, season_count,
+}
 import ./leaders { Leader }
 import ./valley { VillageId, village_count }
 
@@ -16,6 +18,15 @@ const loss_worth_a_pact = 4
 // After the last move, no rival is left to guard against.
 pub fn choose_pact(game: Game) -> VillageId? {
   require not game.has_signed
+
+  // A computer leader's pact is never refused, and is to meet a real threat to that village.
+  claim if result is some(village) {
+    reason_not_to_sign(game, village) is none
+      and not game.is_last_turn()
+      and any threat in danger.threats(game.board, game.leader()) {
+        threat.offer.village == village and threat.loss >= 4
+      }
+  }
 
   if game.is_last_turn() { return none }
   leader = game.leader()

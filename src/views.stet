@@ -60,6 +60,15 @@ fn neighbors_table(board: Board) -> Text {
 }
 
 pub fn danger_table(board: Board) -> Text {
+  // There's a table if there's any threat. Below its heading, it has a row for each, and no other.
+  claim (unicode.format_table called) == (danger.threats(board, :player).size > 0)
+  claim before unicode.format_table(rows, _) {
+    rows.size == danger.threats(board, :player).size + 1
+      and every at, threat in danger.threats(board, :player) {
+        rows[at + 1].get(1) == board.land.villages[threat.offer.village].name
+      }
+  }
+
   threats = danger.threats(board, :player)
   if threats.is_empty() { return "No rival offer could cost you a household now." }
   var rows: List<List<Text>> = [["Rival", "Village", "Payment", "You'd lose"]]

@@ -36,11 +36,8 @@ pub fn threats(board: Board, leader: Leader) -> List<Threat> {
 
   var found = List<Threat>()
   for village in 0..village_count {
-    invariant every threat: Threat {
-      found.has(threat) == (is_threat(board, leader, threat) and threat.offer.village < village)
-    }
-
     for at, rival in Leader.all {
+      // The threats so far are those to earlier villages, and from earlier rivals to this one.
       invariant every threat: Threat {
         found.has(threat)
           == (is_threat(board, leader, threat)

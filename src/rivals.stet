@@ -80,6 +80,7 @@ fn last_move(game: Game, promising: Move) -> Move {
   var best = promising
   moves = allowed_moves(game)
   for at, move in moves {
+    // No move that has been tried ends better than the best so far.
     invariant every tried in moves[..at] { outcome(game, tried) <= outcome(game, best) }
 
     if outcome(game, move) > outcome(game, best) { best = move }

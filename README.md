@@ -24,13 +24,35 @@ In valley 7, `offer garth` buys one village and wins four:
 |-|-|
 | `offer garth` | pay Garth the fewest coins that it would take |
 | `offer garth 9`, `offer garth right`, `offer garth 3 right` | pay more, give a market right, or both |
-| `try garth` | see who would follow, on any of those terms |
+| `try garth` | see who would follow, on any of those terms, and the most that one rival offer could then cost you |
+| `danger` | see the rival offers that could cost you households now |
+| `sign hythe` | pay Hythe 3 coins for a pact, and still have your move |
 | `look garth` | see what each time is worth to a village |
 | `pass`, `map`, `help`, `quit` | save your coins, see the map again, read the rules, or leave |
 
 On the map, `#` is your bloc, `+` the Abbess's and `~` the Squire's, and seats are in capitals. A
 road shows its trade, and is doubled where both ends agree. Coins hold a village only until it has
 spent them, so use them to tip a cluster that will hold itself.
+
+### Danger and pacts
+
+`danger` is free. It tries each offer that a rival could afford now, at its price, with a market
+right only if their coins won't do, and lists those that would leave you fewer households. After
+`offer garth` in valley 7:
+
+    Rival         Village  Payment                      You'd lose
+    ~ The Squire  Hythe    10 coins and a market right          13
+    + The Abbess  Lydd     7 coins                               4
+    ~ The Squire  Lydd     7 coins                               3
+    + The Abbess  Garth    3 coins                               1
+
+The table is no forecast. A rival may pay more or do something else, and each move and each season's
+end changes it.
+
+Before your move you can sign one pact a season, with a village on your time, and so can your rivals.
+The 3 coins are added to its gift, and the map shows its noon in brackets: `#[12:00]#`. Nobody may
+bargain with a village under a pact, but it can still be tipped, or drift away. The pact outlasts the
+gift, and ends as soon as the village switches, with no refund.
 
 ## What's proved
 
@@ -45,17 +67,26 @@ spent them, so use them to tip a cluster that will hold itself.
   price is the fewest coins that it would gain by. A refused offer changes nothing, not even the turn.
 - A refusal's reason is the first that applies, in the order that NOTES.md gives. If it's too few
   coins, the same offer would be accepted from a purse that held them.
+- No leader can buy a village that's under a pact, at any price.
+- A leader signs at most one pact a season, and keeps their move. Its 3 coins go from their purse to
+  the village's gift, once and in full, and they always have them. A pact is refused only for the
+  first reason that applies, and then nothing changes.
+- A pact adds nothing but its coins to a village's benefit. It outlasts the gift, and ends exactly
+  when the village switches, even if it comes back.
+- Each threat that `danger` finds is an offer that the rival could really make, at its price and with
+  a right only if coins won't do, with the loss that would really follow. None is missing, they come
+  in the order that NOTES.md gives, and the table is given a row for each.
 - The neighbors table is given a row for each village that you may bargain with, and for no other.
   The offers that a computer leader chooses from leave out no neighbor that it could buy.
 - You move first, then the Abbess, then the Squire, whose move ends the season. Half of each gift is
   then spent, and no gift outlasts the game.
-- The bells change only as the record of each turn says, and that record is true: who paid what,
-  which time each village left, and its benefit before and after.
+- Apart from signing a pact, the bells change only as the record of each turn says, and that record is
+  true: who paid what, which time each village left, and its benefit before and after.
 - A seat never changes its time, whatever the seed.
-- The move that a computer leader chooses is never refused. With the game's last move, the Squire
-  wins if any move would win, and otherwise ties if any move would tie.
+- The pact and the move that a computer leader chooses are never refused. On the game's last turn, the
+  Squire signs no pact. He wins if any move would win, and otherwise ties if any move would tie.
 - Before that last move, the Squire never makes a deal that ends the season with every village on the
-  same time, gift and market right as a pass would have.
+  same time, gift, market right and pact as a pass would have.
 - The valley "without gifts" is what the villages would freely settle on if every gift were spent at
   once. It's no forecast: gifts that run out season by season can leave a different map.
 - The winners are the leaders with the most households on their time. The ending comes only once the
@@ -71,12 +102,13 @@ prove safe are checked at run time.
 ## Where the proofs stop, and what's only tested
 
 - **What's printed.** Apart from the ending's last words, the proofs stop before a record or a number
-  is turned into text. Drawing the map, the tables' columns, the story and the figures in `try` and
-  `look` are only tested. One test follows whole games by their printed story, and checks each map,
-  score, purse, list of neighbors and verdict against it. Another compares `try` with really making
-  the offer.
-- **A refusal's words,** and that `offer` and `try` print the proved reason. A test reads the figure
-  that each refusal quotes, saves up and makes that offer.
+  is turned into text. Drawing the map, the tables' columns, the story and the figures in `try`,
+  `look` and `danger` are only tested. One test follows whole games by their printed story, and checks
+  each map, pact, score, purse, list of neighbors and verdict against it. Another compares `try` with
+  really making the offer.
+- **That no threat is listed twice.** A test compares the list with really making each rival's offers.
+- **A refusal's words,** and that `offer`, `try` and `sign` print the proved reason. A test reads the
+  figure that each refusal quotes, saves up and makes that offer.
 - **Reading commands,** and that each one reaches the game that's being played.
 - **The valley's layout.** That includes that its villages are listed in alphabetical order, which is
   what "first" means above, and that each starts on its own noon.
@@ -84,6 +116,7 @@ prove safe are checked at run time.
   village to give up its own noon. The proofs take these from the code.
 - **The computer's judgment before the last move:** that it finds tipping points, prefers a bloc that
   would hold without gifts, and weighs what it pays, and that the Squire still makes the best of the
-  deals that do change something.
+  deals that do change something. Which pact it signs, and that it signs whenever it should, are only
+  tested too.
 
 Random games are also compared, switch by switch, with a slow model of the rules.

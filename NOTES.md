@@ -2,7 +2,10 @@
 
 ## Open questions about the spec
 
-None.
+- **May an offer bring a second pact in a season?** The ticket says that any offer can carry a pact,
+  and gives no new reason to refuse one. After a `sign`, that would break rule 11, so the rule is kept:
+  an offer that would bring a second pact is refused whole, with "You can sign only one pact a season."
+  That's told before too few coins, to keep rule 8. If two pacts were meant, rule 11 has to change.
 
 ## Rules that must always hold
 
@@ -20,6 +23,10 @@ None.
 11. A leader signs at most one pact a season, and pays for it once and in full.
 12. Each row of `danger` is an offer that the rival could really make, with the loss that would really
     follow, and no row is missing.
+13. An offer that's accepted with a pact moves the same villages as it would without one.
+14. If an offer with a pact is refused, there's neither a deal nor a pact, and I still have my coins
+    and my move.
+15. `try` tells what the same `offer` would do.
 
 ## Other rules
 
@@ -41,14 +48,21 @@ None.
 - A leader can't pay a village that already keeps their time, or bargain for a rival's seat.
 - `offer` and `try` refuse with the first reason that applies: the village already keeps your time,
   is a rival's seat, has signed a pact with a rival, or has no road to your bloc; you have no market
-  right left; the village would be no better off; you have too few coins.
+  right left; the village would be no better off; it would bring your second pact this season; you
+  have too few coins, counting the 3 for any pact that you asked for.
 - `danger` tries each rival's offer to each village that they could buy from their present purse, at
-  its price, with a market right only if their coins alone won't do. The village needn't be yours.
+  its price, with a market right only if their coins alone won't do, and with no pact. The village
+  needn't be yours.
 - A row's loss is counted once the villages have settled, and before any season's end. The greatest
   comes first, then by village name, then the Abbess before the Squire.
 - A `try` that would be accepted ends with the loss in the top row that `danger` would then have.
-- A pact is signed on a leader's own turn, before the move. Its 3 coins are added to the village's
-  gift, and it adds nothing else to the village's benefit. A leader always has those coins by then.
+- A pact is signed on a leader's own turn, before the move or as part of an offer. Its 3 coins are
+  added to the village's gift, and it adds nothing else to the village's benefit. Before the move, a
+  leader always has those coins.
+- An offer's pact is signed if the village keeps the leader's time once the villages have settled, even
+  if it left and came back on the way. Otherwise there's no pact, so none is paid for or counted as a
+  second one, though the purse still has to cover it.
+- A computer leader may add a pact to an offer, but never chooses to.
 - `sign` refuses, and changes nothing, with the first reason that applies: the village doesn't keep
   your time, is your seat, or has already signed; you've signed a pact this season.
 - A pact outlasts the gift, but ends as soon as its village switches, even if it comes back within the
@@ -62,6 +76,6 @@ None.
   time that's best for it, or of equals, the first in the alphabet. On a tie with its own, it stays.
 - The leader with the most households wins, even if a time that no leader backs has more. Leaders
   who tie for the most share the win.
-- Commands ignore case. A village's name can be cut short anywhere. A command, or the word `right`,
-  is typed in full or as its first letter, and `quit` only in full.
+- Commands ignore case. A village's name can be cut short anywhere. A command, or the word `right`
+  or `pact`, is typed in full or as its first letter, and `quit` only in full.
 - If the input ends, the game stops as it does for `quit`, with exit code 0. Games aren't saved.

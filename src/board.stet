@@ -36,6 +36,7 @@ pub type Board {
   pub readonly land: Valley,
   pub readonly clocks: Clocks,
   pub readonly purses: [Purse; leader_count],
+  pub readonly signers: [Bool; leader_count],  // Whether each leader has signed a pact this season.
 }
   // Play never goes on while a village still wants to change.
   claim is_at_rest(@land, @clocks.bells)
@@ -49,10 +50,12 @@ pub fn Board.new(take land: Valley) -> Board {
 
   var clocks = Clocks.new(Leader.all.map(leader => leader.seat))
   _ = clocks.settle(land)
-  Board { land, clocks, purses: [opening_purse; leader_count] }
+  Board { land, clocks, purses: [opening_purse; leader_count], signers: [false; leader_count] }
 }
 
 pub fn Board.purse(self, leader: Leader) -> Purse { @purses[Int(leader)] }
+
+pub fn Board.has_signed(self, leader: Leader) -> Bool { @signers[Int(leader)] }
 
 pub fn Board.is_in_bloc(self, leader: Leader, village: VillageId) -> Bool {
   @clocks.bells[village].standard == leader.seat
@@ -182,7 +185,7 @@ pub spec fn after_deal(bells: [Bell], deal: Deal) -> [Bell] {
 
 pub fn Board.make_offer(edit self, leader: Leader, offer: Offer) -> Deal {
   claim terminates
-  claim @land == old @land
+  claim @land == old @land and @signers == old @signers
 
   // A neighbor takes any offer that the leader can pay, if and only if it strictly gains by it.
   claim succeeds == would_be_taken(old self, leader, offer)
@@ -255,17 +258,19 @@ pub fn Board.pact_obstacle(self, leader: Leader, village: VillageId) -> PactRefu
   if not @is_in_bloc(leader, village) { return :not_in_bloc }
   if village == leader.seat { return :own_seat }
   if @clocks.bells[village].has_pact { return :already_signed }
+  if @has_signed(leader) { return :second_this_season }
   none
 }
 
 // Three coins have gone from the leader's purse to the village's gift, and it's under a pact.
-// Nothing else has changed.
+// That's the leader's pact for the season, and nothing else has changed.
 pub spec fn is_paid_pact(before: Board, after: Board, leader: Leader, village: VillageId) -> Bool {
   after.land == before.land
     and is_signing(before.clocks.bells, after.clocks.bells, village, 3)
     and every other: Leader {
       after.purse(other).coins == before.purse(other).coins - (if other == leader { 3 } else { 0 })
         and after.purse(other).rights == before.purse(other).rights
+        and after.has_signed(other) == (before.has_signed(other) or other == leader)
     }
 }
 
@@ -275,13 +280,14 @@ pub fn Board.sign(edit self, leader: Leader, village: VillageId) {
   claim is_paid_pact(old self, self, leader, village)
 
   @purses[Int(leader)].coins -= pact_price
+  @signers[Int(leader)] = true
   @clocks.sign(village, pact_price)
 }
 
 // The villages spend their gifts, and reconsider without what they've spent.
 pub fn Board.spend_gifts(edit self, spending: Spending) -> List<Switch> {
   claim terminates
-  claim @land == old @land and @purses == old @purses
+  claim @land == old @land and @purses == old @purses and @signers == old @signers
 
   // Here too, a time changes only by its village's own free choice.
   spec spent = after_spending(old @clocks.bells, spending)
@@ -295,14 +301,17 @@ pub fn Board.spend_gifts(edit self, spending: Spending) -> List<Switch> {
   @clocks.settle(@land)
 }
 
-pub fn Board.collect_income(edit self) {
+// Each leader gets their income, and may sign a pact again.
+pub fn Board.begin_season(edit self) {
   claim @land == old @land and @clocks == old @clocks
   claim every leader: Leader {
     @purse(leader).coins == (old self).purse(leader).coins + income
       and @purse(leader).rights == (old self).purse(leader).rights
+      and not @has_signed(leader)
   }
 
   for edit purse in @purses { purse.coins += income }
+  @signers = [false; leader_count]
 }
 
 // How things would stand if the railway came now, with nothing but trade and market rights to hold

@@ -54,3 +54,13 @@ test "a leader has only two market rights to give" {
   _ = board.make_offer(:player, Offer { village: 1, has_right: true })
   expect board.make_offer(:player, Offer { village: 3, has_right: true }) fails :no_right_left
 }
+
+test "each leader has one pact to sign, until a new season begins" {
+  var board = sample()
+  _ = board.make_offer(:player, Offer { village: 3, coins: 4 })
+  board.sign(:player, 3)
+  expect Leader.all.filter(leader => board.has_signed(leader)) == [:player]
+  expect board.pact_obstacle(:player, 4) == :second_this_season
+  board.begin_season()
+  expect board.pact_obstacle(:player, 4) is none
+}

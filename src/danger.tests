@@ -13,8 +13,8 @@ test "a bloc that no rival has a road to is in no danger" {
 
 test "a loss counts the villages that would follow, and the greatest comes first" {
   var board = sample([(3, 14, 1), (4, 14, 6), (4, 17, 9)])
-  board.collect_income()
-  board.collect_income()
+  board.begin_season()
+  board.begin_season()
   expect threats(board, :player) == [
     Threat { rival: :abbess, offer: Offer { village: 3, coins: 21 }, loss: 2 },
     Threat { rival: :abbess, offer: Offer { village: 4, coins: 11 }, loss: 1 },

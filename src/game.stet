@@ -16,21 +16,24 @@ pub type Move = offer(Offer) | pass
 // followed as the gifts were spent.
 pub data Turn { leader: Leader, deal: Deal?, drift: List<Switch>? }
 
-pub type Game {
-  pub readonly board: Board,
-  turns_taken: Int where 0 <= it <= turn_count,
-  pub readonly has_signed: Bool = false,  // Whether the leader has signed a pact on this turn.
-}
+pub type Game { pub readonly board: Board, turns_taken: Int where 0 <= it <= turn_count }
   // Whoever may still sign this season can pay for it, so no pact is refused for want of coins.
   claim every leader: Leader {
-    if @turns_taken < turn_count and Int(leader) >= @turns_taken % leader_count + Int(@has_signed) {
-      @board.purse(leader).coins >= pact_price
+    if @turns_taken < turn_count and Int(leader) >= @turns_taken % leader_count {
+      @board.has_signed(leader) or @board.purse(leader).coins >= pact_price
+    }
+  }
+
+  // Nobody has signed before their turn of the season.
+  claim every leader: Leader {
+    if @turns_taken < turn_count and Int(leader) > @turns_taken % leader_count {
+      not @board.has_signed(leader)
     }
   }
 
 pub fn Game.new(take land: Valley) -> Game {
   proved require are_seats_secure(land)
-  claim result.leader() == :player and not result.is_over() and not result.has_signed
+  claim result.leader() == :player and not result.is_over() and not result.has_signed()
 
   // Nobody starts with more than anyone else.
   claim every leader: Leader { result.board.purse(leader) == result.board.purse(:player) }
@@ -50,13 +53,16 @@ pub fn Game.is_last_turn(self) -> Bool { @turns_taken == turn_count - 1 }
 // Whose turn it is.
 pub fn Game.leader(self) -> Leader { Leader.all[@turns_taken % leader_count] }
 
+// Whether the leader whose turn it is has signed a pact this season.
+pub fn Game.has_signed(self) -> Bool { @board.has_signed(@leader()) }
+
 // The first reason why the leader whose turn it is can't sign this village, if there is one.
 pub spec fn reason_not_to_sign(game: Game, village: VillageId) -> PactRefusal? {
   bell = game.board.clocks.bells[village]
   if bell.standard != game.leader().seat { return :not_in_bloc }
   if village == game.leader().seat { return :own_seat }
   if bell.has_pact { return :already_signed }
-  if game.has_signed { :second_this_season } else { none }
+  if game.has_signed() { :second_this_season } else { none }
 }
 
 // Every leader signs through here, on their one turn of the season. They still have their move.
@@ -70,12 +76,10 @@ pub fn Game.sign(edit self, village: VillageId) {
 
   // Signing doesn't take the turn, and can't be done twice in one.
   claim @turns_taken == old @turns_taken
-  claim if succeeds { not old @has_signed and @has_signed }
+  claim if succeeds { not (old self).has_signed() and @has_signed() }
 
   if @board.pact_obstacle(@leader(), village) is some(refusal) { fail refusal }
-  if @has_signed { fail PactRefusal.second_this_season }
   @board.sign(@leader(), village)
-  @has_signed = true
 }
 
 pub spec fn is_allowed(game: Game, move: Move) -> Bool {
@@ -111,7 +115,7 @@ pub fn Game.play(edit self, move: Move) -> Turn {
   claim if succeeds { @is_over() == (old self).is_last_turn() }
 
   // Each turn may have a pact of its own, and no leader can buy a village that's under one.
-  claim if succeeds { not @has_signed }
+  claim if succeeds and not @is_over() { not @has_signed() }
   claim if move is :offer(offer) and (old @board).clocks.bells[offer.village].has_pact { fails }
 
   // The reason that reaches the player is the first that applies.
@@ -159,7 +163,6 @@ pub fn Game.play(edit self, move: Move) -> Turn {
   }
 
   @turns_taken += 1
-  @has_signed = false
   if @turns_taken % leader_count != 0 { return Turn { leader, deal, drift: none } }
 
   // If gifts outlasted the game, whoever moved last could simply buy it.
@@ -167,7 +170,7 @@ pub fn Game.play(edit self, move: Move) -> Turn {
     return Turn { leader, deal, drift: @board.spend_gifts(:all_of_it) }
   }
 
-  @board.collect_income()
+  @board.begin_season()
   Turn { leader, deal, drift: @board.spend_gifts(:half) }
 }
 

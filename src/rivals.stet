@@ -17,7 +17,7 @@ const loss_worth_a_pact = 4
 // The village to sign before the move: the first of the leader's own that it would hurt to lose.
 // After the last move, no rival is left to guard against.
 pub fn choose_pact(game: Game) -> VillageId? {
-  require not game.has_signed
+  require not game.has_signed()
 
   // A computer leader's pact is never refused, and is to meet a real threat to that village.
   claim if result is some(village) {

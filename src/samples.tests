@@ -32,7 +32,7 @@ pub data Bid {
 pub fn board_after(seed: Int, bids: [Bid]) -> Board {
   var board = Board.new(survey.new_valley(seed))
   for Bid { leader, village, coins, has_right, signs } in bids {
-    board.collect_income()
+    board.begin_season()
     _ = board.make_offer(leader, Offer { village, coins, has_right }) catch _ { continue }
     if signs and board.pact_obstacle(leader, village) is none and board.purse(leader).coins >= 3 {
       board.sign(leader, village)

@@ -126,7 +126,7 @@ test "a refusal says why" {
 // Whether the village takes the offer, once the player has saved up for it.
 fn is_taken_after_saving(board: Board, offer: Offer) -> Bool {
   var richer = copy board
-  while richer.purse(:player).coins < offer.coins { richer.collect_income() }
+  while richer.purse(:player).coins < offer.coins { richer.begin_season() }
   _ = richer.make_offer(:player, offer) catch _ { return false }
   true
 }

@@ -15,8 +15,21 @@ pub const income = 6
 
 pub const pact_price = 3
 
-// A price for adopting the leader's time: coins, a market right, or both.
-pub data Offer { village: VillageId, coins: Size = 0, has_right: Bool = false }
+// A price for adopting the leader's time: coins, a market right, or both. It may ask for a pact
+// too, which is paid for separately, and which the village doesn't weigh.
+pub data Offer {
+  village: VillageId,
+  coins: Size = 0,
+  has_right: Bool = false,
+  has_pact: Bool = false,
+}
+
+// The coins that the leader's purse has to cover.
+pub fn Offer.cost(self) -> Int {
+  claim result == @coins + if @has_pact { 3 } else { 0 }
+
+  @coins + if @has_pact { pact_price } else { 0 }
+}
 
 pub type Refusal =
   | already_joined
@@ -25,12 +38,13 @@ pub type Refusal =
   | no_road
   | no_right_left
   | declined
+  | second_pact
   | too_few_coins
 
 pub type PactRefusal = not_in_bloc | own_seat | already_signed | second_this_season
 
-// An accepted offer, and the switches that it set off.
-pub data Deal { offer: Offer, accepted: Switch, tipped: List<Switch> }
+// An accepted offer, the switches that it set off, and whether its village then signed a pact.
+pub data Deal { offer: Offer, accepted: Switch, tipped: List<Switch>, is_signed: Bool = false }
 
 pub type Board {
   pub readonly land: Valley,
@@ -141,11 +155,25 @@ pub fn bell_for(leader: Leader, offer: Offer) -> Bell {
   Bell { standard: leader.seat, gift: offer.coins, has_market: offer.has_right }
 }
 
+// Whether the village would take the offer, and still keep the leader's time once the villages had
+// settled.
+fn Board.would_stay(self, leader: Leader, offer: Offer) -> Bool {
+  var clocks = copy @clocks
+  if clocks.propose(@land, offer.village, bell_for(leader, offer)) is none { return false }
+  _ = clocks.settle(@land)
+  clocks.bells[offer.village].standard == leader.seat
+}
+
+spec fn is_second_pact(board: Board, leader: Leader, offer: Offer) -> Bool {
+  offer.has_pact and board.has_signed(leader) and board.would_stay(leader, offer)
+}
+
 pub spec fn would_be_taken(board: Board, leader: Leader, offer: Offer) -> Bool {
   board.obstacle(leader, offer.village) is none
-    and offer.coins <= board.purse(leader).coins
+    and offer.cost() <= board.purse(leader).coins
     and (not offer.has_right or board.purse(leader).rights > 0)
     and would_gain(board.land, board.clocks.bells, offer.village, bell_for(leader, offer))
+    and not is_second_pact(board, leader, offer)
 }
 
 // The same board, but with this many coins in the leader's purse.
@@ -154,40 +182,63 @@ spec fn with_coins(board: Board, leader: Leader, coins: Size) -> Board {
   Board { ..board, purses: board.purses.with_item_at(Int(leader), purse) }
 }
 
-// The reason is true, and no earlier one is: an obstacle, then no right left, then no gain, and
-// last the coins.
+// The reason is true, and no earlier one is: an obstacle, then no right left, then no gain, then a
+// second pact, and last the coins.
 pub spec fn is_first_reason(board: Board, leader: Leader, offer: Offer, reason: Refusal) -> Bool {
   if board.obstacle(leader, offer.village) is some(obstacle) { return reason == obstacle }
   lacks_right = offer.has_right and board.purse(leader).rights == 0
   gains = would_gain(board.land, board.clocks.bells, offer.village, bell_for(leader, offer))
+  is_second = is_second_pact(board, leader, offer)
   match reason {
     :no_right_left => lacks_right
     :declined => not lacks_right and not gains
-    :too_few_coins => not lacks_right and gains and offer.coins > board.purse(leader).coins
+    :second_pact => not lacks_right and gains and is_second
+    :too_few_coins =>
+      not lacks_right and gains and not is_second and offer.cost() > board.purse(leader).coins
     else => false
   }
 }
 
 // The village that was paid got the whole offer and gained by it, the others followed freely, and
-// each switch is truly told.
+// each switch is truly told. It signed if the offer asked it to and it then kept the leader's time.
 pub spec fn is_true_deal(land: Valley, bells: [Bell], leader: Leader, deal: Deal) -> Bool {
-  Deal { offer, accepted, tipped } = deal
+  Deal { offer, accepted, tipped, is_signed } = deal
   accepted.village == offer.village
     and accepted.to == bell_for(leader, offer)
     and would_gain(land, bells, accepted.village, accepted.to)
     and is_true_account(land, bells, accepted)
     and are_free_choices(land, after_switch(bells, accepted), tipped)
+    and is_signed
+      == (offer.has_pact and once_settled(bells, deal).get(offer.village)?.standard == leader.seat)
 }
 
-pub spec fn after_deal(bells: [Bell], deal: Deal) -> [Bell] {
+spec fn once_settled(bells: [Bell], deal: Deal) -> [Bell] {
   replayed(after_switch(bells, deal.accepted), deal.tipped)
+}
+
+// A pact comes last, and adds its three coins to the village's gift.
+pub spec fn after_deal(bells: [Bell], deal: Deal) -> [Bell] {
+  settled = once_settled(bells, deal)
+  if deal.is_signed
+      and settled.get(deal.offer.village) is some(bell)
+      and Size.of(bell.gift + 3) is some(gift) {
+    settled.with_item_at(deal.offer.village, Bell { ..bell, gift, has_pact: true })
+  } else {
+    settled
+  }
+}
+
+// What the deal took from its leader's coins.
+pub spec fn coins_paid(deal: Deal) -> Int {
+  deal.offer.coins + if deal.is_signed { 3 } else { 0 }
 }
 
 pub fn Board.make_offer(edit self, leader: Leader, offer: Offer) -> Deal {
   claim terminates
-  claim @land == old @land and @signers == old @signers
+  claim @land == old @land
 
-  // A neighbor takes any offer that the leader can pay, if and only if it strictly gains by it.
+  // A neighbor takes any offer that the leader can pay, if and only if it strictly gains by it,
+  // unless that would bring a second pact.
   claim succeeds == would_be_taken(old self, leader, offer)
 
   // No price buys a village that's under a pact.
@@ -199,14 +250,24 @@ pub fn Board.make_offer(edit self, leader: Leader, offer: Offer) -> Deal {
 
   // A leader who's told of too few coins has only to save them up.
   claim if fails :too_few_coins {
-    would_be_taken(with_coins(old self, leader, offer.coins), leader, offer)
+    if Size.of(offer.cost()) is some(coins) {
+      would_be_taken(with_coins(old self, leader, coins), leader, offer)
+    }
+  }
+
+  // An offer's pact is the leader's only one of the season.
+  claim if succeeds and result.is_signed { not (old self).has_signed(leader) }
+  claim if succeeds {
+    every other: Leader {
+      @has_signed(other) == ((old self).has_signed(other) or (other == leader and result.is_signed))
+    }
   }
 
   // The payment leaves the offering leader's purse once and in full, and no other purse is touched.
   claim if succeeds {
     every other: Leader {
       @purse(other).coins
-          == (old self).purse(other).coins - (if other == leader { offer.coins } else { 0 })
+          == (old self).purse(other).coins - (if other == leader { coins_paid(result) } else { 0 })
         and @purse(other).rights
           == (old self).purse(other).rights
             - (if other == leader and offer.has_right { 1 } else { 0 })
@@ -223,8 +284,13 @@ pub fn Board.make_offer(edit self, leader: Leader, offer: Offer) -> Deal {
   if @obstacle(leader, offer.village) is some(refusal) { fail refusal }
   if offer.has_right and @purse(leader).rights == 0 { fail Refusal.no_right_left }
 
-  // An offer under the price is declined, however short the purse, since saving up wouldn't help.
-  if offer.coins > @purse(leader).coins
+  // Saving up wouldn't help with a second pact, or with an offer under the price, so those are told
+  // however short the purse.
+  if offer.has_pact and @has_signed(leader) and @would_stay(leader, offer) {
+    fail Refusal.second_pact
+  }
+
+  if offer.cost() > @purse(leader).coins
       and offer.coins >= @price(leader, offer.village, offer.has_right) {
     fail Refusal.too_few_coins
   }
@@ -235,7 +301,10 @@ pub fn Board.make_offer(edit self, leader: Leader, offer: Offer) -> Deal {
   edit purse = @purses[Int(leader)]
   purse.coins -= offer.coins
   if offer.has_right { purse.rights -= 1 }
-  Deal { offer, accepted, tipped: @clocks.settle(@land) }
+  tipped = @clocks.settle(@land)
+  is_signed = offer.has_pact and @is_in_bloc(leader, offer.village)
+  if is_signed { @sign(leader, offer.village) }
+  Deal { offer, accepted, tipped, is_signed }
 }
 
 // The board as it would stand after this offer, which has to be one that would be taken.

@@ -64,3 +64,46 @@ test "each leader has one pact to sign, until a new season begins" {
   board.begin_season()
   expect board.pact_obstacle(:player, 4) is none
 }
+
+test "an offer's pact is signed once the villages have settled, and changes no switch" {
+  var plain = sample(), board = sample()
+  without = plain.make_offer(:player, Offer { village: 3, coins: 4 })
+  deal = board.make_offer(:player, Offer { village: 3, coins: 4, has_pact: true })
+  expect deal.is_signed and deal.accepted == without.accepted and deal.tipped == without.tipped
+  expect board.purse(:player) == Purse { coins: 3, rights: 2 }
+  expect board.clocks.bells[3] == Bell { standard: 2, gift: 7, has_pact: true }
+  plain.sign(:player, 3)
+  expect board == plain
+}
+
+test "the purse has to cover a pact, whose coins don't count toward the price" {
+  var board = sample()
+  expect board.make_offer(:player, Offer { village: 3, coins: 3, has_pact: true }) fails :declined
+  expect board.make_offer(:player, Offer {
+    village: 3,
+    coins: 8,
+    has_pact: true,
+  }) fails :too_few_coins
+
+  expect board == sample()
+  _ = board.make_offer(:player, Offer { village: 3, coins: 7, has_pact: true })
+  expect board.purse(:player).coins == 0
+}
+
+test "an offer can't bring a second pact, which is told after the price and before the purse" {
+  var board = Board.new(valley_with([(2, 1, 6), (2, 3, 3)]))
+  _ = board.make_offer(:player, Offer { village: 1, coins: 1, has_pact: true })
+  before = copy board
+  expect board.make_offer(:player, Offer { village: 0, has_pact: true }) fails :no_road
+  expect board.make_offer(:player, Offer { village: 3, coins: 3, has_pact: true }) fails :declined
+  expect board.make_offer(:player, Offer {
+    village: 3,
+    coins: each(0, 99),
+    has_right: true,
+    has_pact: true,
+  }) fails :second_pact
+
+  expect board == before
+  board.begin_season()
+  expect board.make_offer(:player, Offer { village: 3, coins: 4, has_pact: true }).is_signed
+}

@@ -7,10 +7,11 @@ import ./valley { VillageId, village_count }
 pub data Threat { rival: Leader, offer: Offer, loss: Int }
 
 // The offer would be taken, and wouldn't with a coin less. If it has a market right, the rival's
-// whole purse wouldn't do without one.
+// whole purse wouldn't do without one. It asks for no pact.
 spec fn is_plainest(board: Board, rival: Leader, offer: Offer) -> Bool {
   coins_alone = Offer { village: offer.village, coins: board.purse(rival).coins }
   would_be_taken(board, rival, offer)
+    and not offer.has_pact
     and offer.coins == board.price(rival, offer.village, offer.has_right)
     and offer.has_right != would_be_taken(board, rival, coins_alone)
 }

@@ -1,7 +1,7 @@
 // Turns and seasons, until the railway comes.
 import ./board {
-  Board, Deal, Offer, PactRefusal, Refusal, after_deal, income, is_first_reason, is_paid_pact,
-  is_true_deal, pact_price, would_be_taken,
+  Board, Deal, Offer, PactRefusal, Refusal, after_deal, coins_paid, income, is_first_reason,
+  is_paid_pact, is_true_deal, pact_price, would_be_taken,
 }
 import ./clocks { Switch, after_spending, are_free_choices, replayed }
 import ./leaders { Leader, are_seats_secure, leader_count }
@@ -118,6 +118,9 @@ pub fn Game.play(edit self, move: Move) -> Turn {
   claim if succeeds and not @is_over() { not @has_signed() }
   claim if move is :offer(offer) and (old @board).clocks.bells[offer.village].has_pact { fails }
 
+  // A leader who has signed this season gets no second pact by their move.
+  claim if succeeds and (old self).has_signed() and result.deal is some(deal) { not deal.is_signed }
+
   // The reason that reaches the player is the first that applies.
   claim if fails Refusal(reason) {
     move is :offer(offer) and is_first_reason(old @board, (old self).leader(), offer, reason)
@@ -143,15 +146,16 @@ pub fn Game.play(edit self, move: Move) -> Turn {
   claim if succeeds {
     every leader: Leader {
       before = (old @board).purse(leader)
-      paid = if move is :offer(offer) and leader == (old self).leader() {
-        offer
+      gave_right = move is :offer(offer) and offer.has_right and leader == (old self).leader()
+      coins = if result.deal is some(deal) and leader == result.leader {
+        coins_paid(deal)
       } else {
-        Offer { village: 0 }
+        0
       }
 
       earned = if @turns_taken % leader_count == 0 and not @is_over() { income } else { 0 }
-      @board.purse(leader).coins == before.coins - paid.coins + earned
-        and @board.purse(leader).rights == before.rights - if paid.has_right { 1 } else { 0 }
+      @board.purse(leader).coins == before.coins - coins + earned
+        and @board.purse(leader).rights == before.rights - if gave_right { 1 } else { 0 }
     }
   }
 

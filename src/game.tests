@@ -167,6 +167,7 @@ data Bid {
   neighbor: u8,
   over_price: Int where -1 <= it <= 4,
   has_right: Bool,
+  has_pact: Bool,
   pacts: [VillageId; 3],
 }
 
@@ -175,7 +176,7 @@ fn Game.move_for(self, bid: Bid) -> Move {
   if neighbors.is_empty() { return :pass }
   village = neighbors[Int(bid.neighbor) % neighbors.size]
   coins = max(@board.price(@leader(), village, bid.has_right) + bid.over_price, 0)
-  :offer(Offer { village, coins, has_right: bid.has_right })
+  :offer(Offer { village, coins, has_right: bid.has_right, has_pact: bid.has_pact })
 }
 
 fn model_pact_refusal(
@@ -197,8 +198,9 @@ test "the turns tell the whole story of a game, and no seat is lost" (seed: Int,
   var game = Game.new(land), bells = copy game.board.clocks.bells[..], next = 0
   var pacts_signed = Map<(Int, Leader), Int>()
   while not game.is_over() {
+    season = game.seasons_past()
     for village in bids.get(next)?.pacts else [0, 0, 0] {
-      edit signed = pacts_signed.get_or_insert((game.seasons_past(), game.leader()), 0)
+      edit signed = pacts_signed.get_or_insert((season, game.leader()), 0)
       expected = model_pact_refusal(bells, game.leader().seat, village, signed)
       game.sign(village) catch reason {
         expect reason == expected
@@ -219,7 +221,15 @@ test "the turns tell the whole story of a game, and no seat is lost" (seed: Int,
       accepted = model_switch(land, bells, offer.village, paid)
       expect accepted.after > accepted.before and not bells[offer.village].has_pact
       bells[offer.village] = paid
-      expect turn.deal == Deal { offer, accepted, tipped: model_settle(land, edit bells) }
+      tipped = model_settle(land, edit bells)
+      edit bell = bells[offer.village]
+      is_signed = offer.has_pact and bell.standard == turn.leader.seat
+      expect turn.deal == Deal { offer, accepted, tipped, is_signed }
+      if is_signed {
+        bell = Bell { ..bell, gift: bell.gift + 3, has_pact: true }
+        pacts_signed.increment((season, turn.leader))
+        expect pacts_signed[(season, turn.leader)] == 1
+      }
     } else {
       expect turn.deal is none
     }

@@ -150,7 +150,8 @@ pub fn refusal(board: Board, offer: Offer, reason: Refusal) -> Text {
       "{name} has signed a pact with {rival.mid_sentence}."
     }
     :no_road => "{name} has no road to a village on your time."
-    :too_few_coins => "That takes {offer.coins.with_noun("coin", "coins")}, and you have {board.purse(:player).coins}."
+    :too_few_coins => "That takes {offer.cost().with_noun("coin", "coins")}, and you have {board.purse(:player).coins}."
+    :second_pact => pact_refusal(board, offer.village, :second_this_season)
     :no_right_left => "You have no market right left to give."
     :declined => {
       price = Offer { ..offer, coins: board.price(:player, offer.village, offer.has_right) }

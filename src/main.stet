@@ -45,7 +45,7 @@ fn player_turn(edit game: Game, edit input: io.Reader) -> Turn? {
           continue
         }
 
-        say([story.pact(game, village)])
+        say([story.pact(game.board.land, game.leader(), village)])
       }
       :preview(offer) => say(views.preview(game.board, offer))
       :look(village) => say(views.accounts(game.board, village))
@@ -60,7 +60,7 @@ fn player_turn(edit game: Game, edit input: io.Reader) -> Turn? {
 fn rival_turn(edit game: Game) -> Turn {
   if rivals.choose_pact(game) is some(village) {
     game.sign(village) catch _ { panic("a rival only asks for pacts that are allowed") }
-    say([story.pact(game, village)])
+    say([story.pact(game.board.land, game.leader(), village)])
   }
 
   game.play(rivals.choose_move(game)) catch _ { panic("a rival only makes offers that are taken") }

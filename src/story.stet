@@ -37,6 +37,9 @@ pub fn turn(game: Game, played: Turn) -> List<Text> {
     village = land.villages[made.offer.village].name
     lines.push("{played.leader.title} paid {village} {payment(made.offer)}.")
     lines.append(deal(land, made))
+    if made.is_signed {
+      lines.append(["", pact(land, played.leader, made.offer.village)])
+    }
   } else {
     lines.push("{played.leader.title} made no offer.")
   }
@@ -49,10 +52,8 @@ pub fn turn(game: Game, played: Turn) -> List<Text> {
   lines
 }
 
-// Tells of a pact that the leader whose turn it is has just signed.
-pub fn pact(game: Game, village: VillageId) -> Text {
-  name = game.board.land.villages[village].name
-  "{game.leader().title} paid {name} {pact_price} coins to sign a pact."
+pub fn pact(land: Valley, leader: Leader, village: VillageId) -> Text {
+  "{leader.title} paid {land.villages[village].name} {pact_price} coins to sign a pact."
 }
 
 fn season_end(game: Game) -> Text {

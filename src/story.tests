@@ -24,6 +24,20 @@ test "the end of a season is told with the villages that drift away" {
   ]
 }
 
+test "an offer's pact is told in a paragraph of its own, before the season ends" {
+  var game = Game.new(valley_with([(17, 16, 3)]))
+  for _ in 0..2 { _ = game.play(:pass) }
+  played = game.play(:offer(Offer { village: 16, coins: 4, has_pact: true }))
+  expect turn(game, played) == [
+    "The Squire paid V16 4 coins.",
+    "  V16 turns from its own noon to V17 time (benefit 0 -> 1).",
+    "",
+    "The Squire paid V16 3 coins to sign a pact.",
+    "",
+    "The season ends. Villages spend half their gifts, and each leader gets 6 coins.",
+  ]
+}
+
 test "the verdict names the winner, or a tie" {
   land = survey.new_valley(1)
   expect verdict(land, [:player]) == "The timetable is printed in Corve time. You win!"

@@ -1,6 +1,6 @@
 // What the player is shown to help them choose a move.
 import unicode
-import ./board { Board, Offer, PactRefusal, Refusal }
+import ./board { Board, Offer, PactRefusal, Refusal, pact_price }
 import ./clocks { Bell }
 import ./danger
 import ./leaders { Leader, seated_at }
@@ -127,7 +127,8 @@ pub fn preview(board: Board, offer: Offer) -> List<Text> {
   var after = copy board
   deal = after.make_offer(:player, offer) catch reason { return [refusal(board, offer, reason)] }
   lasting = after.without_gifts().households(:player)
-  ["If you paid {board.land.villages[offer.village].name} {story.payment(offer)}:"]
+  pact: Text = if offer.has_pact { ", and {pact_price} coins for a pact" } else { "" }
+  ["If you paid {board.land.villages[offer.village].name} {story.payment(offer)}{pact}:"]
     + story.deal(board.land, deal)
     + ["You'd have {after.households(:player)} households, or {lasting} without gifts."]
     + [worst_danger(after)]

@@ -70,6 +70,18 @@ test "a preview shows who would follow" {
   ]
 }
 
+test "a preview names the pact first, and its last line counts it" {
+  board = Board.new(valley_with([(2, 13, 9), (13, 14, 1)]))
+  offer = Offer { village: 13, coins: 4, has_right: true }
+  expect preview(board, offer).last() == "Then one rival offer could cost you 1."
+  expect preview(board, Offer { ..offer, has_pact: true }) == [
+    "If you paid V13 4 coins and a market right, and 3 coins for a pact:",
+    "  V13 turns from its own noon to V2 time (benefit 0 -> 1).",
+    "You'd have 2 households, or 1 without gifts.",
+    "Then no rival offer could cost you any.",
+  ]
+}
+
 test "a preview's figure without gifts leaves out every village that only coins would hold" {
   // Village 1 would stay for half of this gift, but not for none of it.
   expect preview(sample(), Offer { village: 1, coins: 10 })[2]
@@ -89,11 +101,13 @@ test "a preview's figure without gifts counts a village that a market right woul
 test "a preview tells what the offer then does, and what's left if the railway comes" (seed: Int) {
   var game = Game.new(survey.new_valley(seed))
   while not game.is_last_season() { play_as_computer(edit game) }
+  has_pact = each(false, true)
+  coins = game.board.purse(:player).coins - if has_pact { 3 } else { 0 }
   for village in game.board.neighbors(:player) {
-    offer = Offer { village, coins: game.board.purse(:player).coins }
+    offer = Offer { village, coins, has_pact }
     var played = copy game
     turn = played.play(:offer(offer)) catch _ { continue }
-    told = story.turn(played, turn)
+    told = story.turn(played, turn).filter(line => line.starts_with("  "))
     now = played.board.households(:player)
     warning: Text = if danger_table(played.board).lines().get(1) is some(top_row) {
       "Then one rival offer could cost you {top_row.words().last() else panic("an empty row")}."
@@ -104,7 +118,7 @@ test "a preview tells what the offer then does, and what's left if the railway c
     while not played.is_over() { _ = played.play(:pass) }
     last = played.board.households(:player)
     expect preview(game.board, offer)[1..]
-      == told[1..] + ["You'd have {now} households, or {last} without gifts.", warning]
+      == told + ["You'd have {now} households, or {last} without gifts.", warning]
   }
 }
 
@@ -114,7 +128,12 @@ test "a refusal says why" {
     (Offer { village: 14 }, "V14 is a rival's seat, and isn't for sale."),
     (Offer { village: 9 }, "V9 has no road to a village on your time."),
     (Offer { village: 3, coins: 11 }, "That takes 11 coins, and you have 10."),
+    (Offer { village: 3, coins: 8, has_pact: true }, "That takes 11 coins, and you have 10."),
     (Offer { village: 3, coins: 3 }, "V3 would be no better off. It wants 4 coins."),
+    (
+      Offer { village: 3, coins: 3, has_pact: true },
+      "V3 would be no better off. It wants 4 coins.",
+    ),
     (
       Offer { village: 1, has_right: true },
       "V1 would be no better off. It wants 2 coins and a market right.",

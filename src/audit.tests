@@ -14,6 +14,7 @@ type Notes {
   moves: Int = 0,
   under_pact: Set<Text> = Set(),
   last_pact_move: Int? = none,
+  just_bought: Text? = none,  // The village that the paragraph before paid to switch.
 }
 
 fn Notes.new(land: Valley) -> Notes {
@@ -51,18 +52,23 @@ fn Notes.read_move(edit self, lines: [Str]) {
   expect chief.coins >= 0 and chief.rights >= 0 and not @under_pact.has(words[0])
   expect lines[1].starts_with("  {words[0]} turns ") and lines[1].contains(" to {chief.seat} time ")
   @read_switches(lines[1..])
+  @just_bought = words[0]
 }
 
-fn Notes.read_pact(edit self, lines: [Str]) {
-  edit chief = @chiefs[@moves % 3]
+// A pact comes before its leader's move, or straight after it with the village that it bought.
+fn Notes.read_pact(edit self, lines: [Str], bought: Text?) {
+  is_with_offer =
+    bought is some(name) and lines[0].starts_with("{@chiefs[(@moves - 1) % 3].title} paid {name} ")
+  move = @moves - Int(is_with_offer)
+  edit chief = @chiefs[move % 3]
   terms = lines[0].strip_prefix("{chief.title} paid ") else panic("it's {chief.title}'s turn")
   village = terms.cut(' ').0
   expect lines == ["{chief.title} paid {village} 3 coins to sign a pact."]
   expect @times[village] == chief.seat and village != chief.seat and not @under_pact.has(village)
-  expect chief.coins >= 3 and @last_pact_move != @moves
+  expect chief.coins >= 3 and @last_pact_move != move
   chief.coins -= 3
   @under_pact.add(village)
-  @last_pact_move = @moves
+  @last_pact_move = move
 }
 
 fn Notes.read_switches(edit self, lines: [Str]) {
@@ -156,8 +162,9 @@ pub fn check_game(land: Valley, printed: Str) {
     // The prompt has no blank line after it.
     lines = paragraph.lines().filter(line => not line.starts_with("Your move: "))
     first = lines[0]
+    bought = notes.just_bought.take()
     if first.ends_with(" to sign a pact.") {
-      notes.read_pact(lines)
+      notes.read_pact(lines, bought)
     } else if first.contains(" paid ") and not first.starts_with("If ")
         or first.ends_with(" made no offer.") {
       notes.read_move(lines)

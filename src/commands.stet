@@ -16,7 +16,7 @@ pub type Command =
 pub table Mistake | message: Str {
   unknown_command | "That isn't a command. Type help to see them."
   no_village      | "Name one village from the map. Its first letter will do."
-  bad_terms       | "After the village, give a number of coins, the word right, or both."
+  bad_terms       | "After the village, give coins, the word right or both. The word pact goes last."
 }
 
 // The board is for the villages' names, and for the price of an offer that names no coins.
@@ -42,7 +42,12 @@ pub fn parse(board: Board, line: Str) -> Command {
 fn parse_offer(board: Board, words: [Str]) -> Offer {
   [name, ..] = words else fail Mistake.no_village
   village = parse_village(board.land, name)
-  match words[1..] {
+  has_pact = words[1..] is [.., "pact" | "p"]
+  Offer { ..parse_terms(board, village, words[1..words.size - Int(has_pact)]), has_pact }
+}
+
+fn parse_terms(board: Board, village: VillageId, words: [Str]) -> Offer {
+  match words {
     [] => Offer { village, coins: board.price(:player, village, false) }
     ["right" | "r"] => Offer {
       village,

@@ -25,6 +25,26 @@ test "a market right can be given by its first letter" {
   expect read_line("t r 3 r") == :preview(Offer { village: 17, coins: 3, has_right: true })
 }
 
+test "the word pact can follow any terms, and leaves them as they are" {
+  terms = each("", "9", "right", "3 r", "r 3")
+  :offer(plain) = read_line("offer garth {terms}") else panic("this is an offer")
+  word = each("pact", "P")
+  expect read_line("offer garth {terms} {word}") == :offer(Offer { ..plain, has_pact: true })
+  expect read_line("try garth {terms} {word}") == :preview(Offer { ..plain, has_pact: true })
+}
+
+test "in a village's place, the letter p is still Pluck" {
+  expect read_line("o p 3") == :offer(Offer { village: 15, coins: 3 })
+  expect read_line("o p") is :offer(Offer { village: 15, has_pact: false, .. })
+  expect read_line("o p p") is :offer(Offer { village: 15, has_pact: true, .. })
+  expect read_line(each("offer pact", "offer pact garth")) fails :no_village
+}
+
+test "the word pact is a mistake among the terms, or twice" {
+  terms = each("pact 6", "p r", "3 pact right", "pact pact", "3 p p", "pac", "lots pact")
+  expect read_line("offer garth {terms}") fails :bad_terms
+}
+
 test "the other commands" {
   expect read_line("look r") == :look(17)
   expect read_line(each("sign hythe", "S h")) == :sign(7)
@@ -40,7 +60,7 @@ fn help_examples() -> List<Text> {
 
 test "each word in the help's commands can be cut to its first letter, unless the help says not" {
   examples = help_examples()
-  expect examples.size >= 11
+  expect examples.size >= 12
   var spelled_out = List<Text>()
   for example in examples {
     command = read_line(example)

@@ -34,6 +34,7 @@ pub fn rules() -> Text {
       offer garth 9        pay it 9 coins, which makes it harder to win away
       offer garth right    give it a market right, and any coins that it still wants
       offer garth 3 right  give it 3 coins and a market right
+      offer garth pact     buy it and sign it: pact goes last, after any terms
       try garth            see what an offer would do, on any of the terms above
       sign hythe           pay Hythe {pact_price} coins for a pact, and still have your move
       look garth           see what each time is worth to a village
@@ -49,6 +50,10 @@ pub fn rules() -> Text {
     noon in brackets. Nobody may bargain with a village under a pact, but it can
     still be tipped, or drift away. The pact outlasts the gift, and ends as soon as
     the village switches, with no refund.
+
+    Or your pact for the season can come with your offer. The price is the same, but
+    your purse has to cover {pact_price} coins more. The village signs once the villages have
+    settled. If it has left your time by then, you keep those coins.
 
     The danger table tries each offer that a rival could afford now, at its price,
     with a market right only if coins won't do. It's no forecast: a rival may pay

@@ -26,12 +26,13 @@ test "a player who only passes loses" with scenarios {
 type Coins = Int where 0 <= it <= 20
 
 // A pact and an offer as they're typed. Many are refused, and the player then goes on to the next.
-data Bid { pact: VillageId?, village: VillageId, coins: Coins?, has_right: Bool }
+data Bid { pact: VillageId?, village: VillageId, coins: Coins?, has_right: Bool, has_pact: Bool }
 
 fn Bid.line(self) -> Text {
   coins = @coins.map(count => " {count}") else ""
   pact = @pact.map(village => "sign {survey.plot(village).name}\n") else ""
-  "{pact}offer {survey.plot(@village).name}{coins}{if @has_right { " right" } else { "" }}\n"
+  words = (if @has_right { " right" } else { "" }) + if @has_pact { " pact" } else { "" }
+  "{pact}offer {survey.plot(@village).name}{coins}{words}\n"
 }
 
 fn audit_game(seed: Int, offers: Str) -> Text {

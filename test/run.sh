@@ -5,10 +5,11 @@ set -e
 "$PROGRAM" --help | grep -q -e --seed
 
 # Each season the player looks around, signs the first pact that's allowed, and then takes
-# the first deal that's accepted.
+# the first deal that's accepted, with a pact if they can.
 season() {
-  printf 'help\nlook corve\ntry garth right\ndanger\n'
+  printf 'help\nlook corve\ntry garth right\ntry garth 1 right pact\ndanger\n'
   for village in a b d e f g h i j k l m n p q; do echo "sign $village"; done
+  for village in a b d e f g h i j k l m n p q; do echo "offer $village pact"; done
   for village in a b d e f g h i j k l m n p q; do echo "offer $village"; done
   echo pass
 }

@@ -1,7 +1,8 @@
 // The valley as it stands between moves, and the offers that leaders make in it.
 import ./clocks {
   Bell, Clocks, Spending, Switch, after_spending, after_switch, are_free_choices, is_at_rest,
-  is_signing, is_true_account, keeps_own_market, replayed, would_gain,
+  alike_valleys_settle_alike, is_settling, is_signing, is_true_account, keeps_own_market, replayed,
+  would_gain,
 }
 import ./leaders { Leader, are_seats_secure, leader_count, seated_at }
 import ./valley { Valley, VillageId, village_count }
@@ -207,7 +208,7 @@ pub spec fn is_true_deal(land: Valley, bells: [Bell], leader: Leader, deal: Deal
     and accepted.to == bell_for(leader, offer)
     and would_gain(land, bells, accepted.village, accepted.to)
     and is_true_account(land, bells, accepted)
-    and are_free_choices(land, after_switch(bells, accepted), tipped)
+    and is_settling(land, after_switch(bells, accepted), tipped)
     and is_signed
       == (offer.has_pact and once_settled(bells, deal).get(offer.village)?.standard == leader.seat)
 }
@@ -320,6 +321,22 @@ pub fn Board.after(self, leader: Leader, offer: Offer) -> Board {
   var board = copy self
   _ = board.make_offer(leader, offer) catch _ { panic("only an offer that's taken is tried") }
   board
+}
+
+// An offer that's accepted with a pact would be accepted without one too, and the same villages
+// would make the same switches.
+pub proof fn pact_changes_no_switch(board: Board, leader: Leader, with_pact: Deal, without: Deal) {
+  require without.offer == Offer { ..with_pact.offer, has_pact: false }
+  require is_true_deal(board.land, board.clocks.bells, leader, with_pact)
+  require is_true_deal(board.land, board.clocks.bells, leader, without)
+  claim if would_be_taken(board, leader, with_pact.offer) {
+    would_be_taken(board, leader, without.offer)
+  }
+
+  claim with_pact.accepted == without.accepted and with_pact.tipped == without.tipped
+
+  bells = after_switch(board.clocks.bells, without.accepted)
+  alike_valleys_settle_alike(board.land, bells, bells, with_pact.tipped, without.tipped)
 }
 
 // Why this village can't sign a pact with the leader, if it can't.

@@ -3,7 +3,7 @@ import ./valley {
   Road, Standard, Valley, VillageId, full_trade, has_rich_market, pride, village_count,
 }
 
-part proofs/markets, proofs/settling
+part proofs/markets, proofs/pacts, proofs/settling
 
 // A village's time, and what it holds for keeping that time. It forfeits those if it switches.
 pub data Bell {

@@ -3,7 +3,8 @@
 import ./board { Board, Offer, would_be_taken }
 import ./danger
 import ./game {
-  Game, Move, is_allowed, is_sole_winner, is_winner, reason_not_to_sign, season_count,
+  Game, Move, is_allowed, is_sole_winner, is_winner, last_pact_changes_no_score, reason_not_to_sign,
+  season_count,
 }
 import ./leaders { Leader }
 import ./valley { VillageId, village_count }
@@ -71,10 +72,10 @@ pub fn choose_move(game: Game) -> Move {
 // Nothing follows the last move, so there's no need to guess: each move is played to the end. The
 // leader keeps to the promising one unless another would end better.
 fn last_move(game: Game, promising: Move) -> Move {
-  proved require is_allowed(game, promising)
+  proved require game.is_last_turn() and is_allowed(game, promising)
   claim is_allowed(game, result)
   claim every move: Move {
-    if is_allowed(game, move) { outcome(game, move) <= outcome(game, result) }
+    if is_allowed(game, move) { ends_as_well(game, result, move) }
   }
 
   var best = promising
@@ -82,15 +83,64 @@ fn last_move(game: Game, promising: Move) -> Move {
   for at, move in moves {
     // No move that has been tried ends better than the best so far.
     invariant every tried in moves[..at] { outcome(game, tried) <= outcome(game, best) }
+    invariant every tried in moves[..at] {
+      game.after(tried) returns _ and outcome(game, tried) returns _
+    }
+
+    invariant at == 0 or outcome(game, best) returns _
 
     if outcome(game, move) > outcome(game, best) { best = move }
+  }
+
+  prove moves.has(:pass)
+  prove outcome(game, best) returns _
+  prove every move in moves {
+    game.after(move) returns _ and ends_as_well(game, best, move)
+  }
+
+  prove beats_plain_moves(game, best)
+  prove every move: Move {
+    if is_allowed(game, move) { ends_as_well(game, best, move) }
+  } by {
+    pacts_need_no_try(game, best, move)
   }
 
   best
 }
 
+spec fn ends_as_well(game: Game, best: Move, move: Move) -> Bool {
+  if game.after(best) returns chosen and game.after(move) returns other {
+    ends_no_worse(chosen.board, other.board, game.leader())
+  }
+}
+
+// Each move without a pact can be played to the end, and none ends better than this one.
+spec fn beats_plain_moves(game: Game, best: Move) -> Bool {
+  every move: Move {
+    if is_plain_move(game, move) {
+      game.after(move) returns _ and ends_as_well(game, best, move)
+    }
+  }
+}
+
+// An offer with a pact ends just as the same offer does without one.
+proof fn pacts_need_no_try(game: Game, best: Move, move: Move) {
+  require game.is_last_turn(), is_allowed(game, move), beats_plain_moves(game, best)
+  claim ends_as_well(game, best, move)
+
+  if move is :offer(offer) {
+    plain = Move.offer(Offer { ..offer, has_pact: false })
+    prove is_plain_move(game, plain)
+    prove game.after(plain) returns _ and ends_as_well(game, best, plain)
+    last_pact_changes_no_score(game, offer)
+  } else {
+    prove is_plain_move(game, move)
+  }
+}
+
 // Whether the move would leave its leader ahead (1), level (0) or behind (-1).
 fn outcome(game: Game, move: Move) -> Int {
+  claim game.after(move) returns _
   claim (result > 0) == is_sole_winner(game.after(move).board, game.leader())
   claim (result >= 0) == is_winner(game.after(move).board, game.leader())
 
@@ -98,8 +148,13 @@ fn outcome(game: Game, move: Move) -> Int {
   (board.households(game.leader()) - strongest_rival(board, game.leader())).sign()
 }
 
+// The move is allowed, and asks for no pact.
+spec fn is_plain_move(game: Game, move: Move) -> Bool {
+  is_allowed(game, move) and move is not :offer(Offer { has_pact: true, .. })
+}
+
 fn allowed_moves(game: Game) -> List<Move> {
-  claim every move: Move { result.has(move) == is_allowed(game, move) }
+  claim every move: Move { result.has(move) == is_plain_move(game, move) }
 
   var moves: List<Move> = [:pass]
   for village in 0..village_count {
@@ -117,6 +172,7 @@ fn offers_to(board: Board, leader: Leader, village: VillageId, has_right: Bool) 
       == (move is :offer(offer)
         and offer.village == village
         and offer.has_right == has_right
+        and not offer.has_pact
         and would_be_taken(board, leader, offer))
   }
 
@@ -133,6 +189,7 @@ fn offers_to(board: Board, leader: Leader, village: VillageId, has_right: Bool) 
         == (move is :offer(offer)
           and offer.village == village
           and offer.has_right == has_right
+          and not offer.has_pact
           and price <= offer.coins < coins)
     }
 

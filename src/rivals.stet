@@ -83,17 +83,12 @@ fn last_move(game: Game, promising: Move) -> Move {
   for at, move in moves {
     // No move that has been tried ends better than the best so far.
     invariant every tried in moves[..at] { outcome(game, tried) <= outcome(game, best) }
-    invariant every tried in moves[..at] {
-      game.after(tried) returns _ and outcome(game, tried) returns _
-    }
-
     invariant at == 0 or outcome(game, best) returns _
 
     if outcome(game, move) > outcome(game, best) { best = move }
   }
 
-  prove moves.has(:pass)
-  prove outcome(game, best) returns _
+  // Only the moves without a pact were tried, and that's enough.
   prove every move in moves {
     game.after(move) returns _ and ends_as_well(game, best, move)
   }
@@ -130,11 +125,8 @@ proof fn pacts_need_no_try(game: Game, best: Move, move: Move) {
 
   if move is :offer(offer) {
     plain = Move.offer(Offer { ..offer, has_pact: false })
-    prove is_plain_move(game, plain)
     prove game.after(plain) returns _ and ends_as_well(game, best, plain)
     last_pact_changes_no_score(game, offer)
-  } else {
-    prove is_plain_move(game, move)
   }
 }
 

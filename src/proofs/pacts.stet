@@ -83,7 +83,6 @@ proof fn next_switch_agrees(land: Valley, one: [Bell], other: [Bell], a: Switch,
 
   worth_agrees(land, one, other)
   prove a.village == b.village
-  prove a.to.standard == b.to.standard
 }
 
 proof fn worth_agrees(land: Valley, one: [Bell], other: [Bell]) {

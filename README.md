@@ -24,6 +24,7 @@ In valley 7, `offer garth` buys one village and wins four:
 |-|-|
 | `offer garth` | pay Garth the fewest coins that it would take |
 | `offer garth 9`, `offer garth right`, `offer garth 3 right` | pay more, give a market right, or both |
+| `offer garth pact`, `o g 3 r p` | buy Garth on any of those terms, and sign it for 3 coins more |
 | `try garth` | see who would follow, on any of those terms, and the most that one rival offer could then cost you |
 | `danger` | see the rival offers that could cost you households now |
 | `sign hythe` | pay Hythe 3 coins for a pact, and still have your move |
@@ -54,6 +55,12 @@ The 3 coins are added to its gift, and the map shows its noon in brackets: `#[12
 bargain with a village under a pact, but it can still be tipped, or drift away. The pact outlasts the
 gift, and ends as soon as the village switches, with no refund.
 
+To sign a village as you buy it, end the offer with `pact`, or `p`. The village weighs the offer alone,
+so its price is the same, but your purse has to cover the 3 coins too. It signs once the villages have
+settled. If it has left your time by then, there's no pact and you keep the 3 coins. This is your one
+pact for the season, so after a `sign`, an offer that would bring a second is refused. `try garth pact`
+counts the pact in its last line. Your rivals may do the same, but don't choose to.
+
 ## What's proved
 
 - A village switches only when its own benefit, including payments, strictly improves. That covers
@@ -63,14 +70,18 @@ gift, and ends as soon as the village switches, with no refund.
 - An accepted payment leaves the offering leader's purse once and in full, and the village gets all
   of it. The purses start equal, and nothing else enters or leaves one, apart from the income between
   seasons.
-- A neighbor takes an offer exactly when the leader can pay it and the village gains by it. Its
-  price is the fewest coins that it would gain by. A refused offer changes nothing, not even the turn.
+- A neighbor takes an offer exactly when the leader can pay it, with any pact that it asks for, the
+  village gains by it, and it wouldn't bring a second pact that season. Its price is the fewest coins
+  that it would gain by. A refused offer changes nothing, not even the turn, and signs no pact.
 - A refusal's reason is the first that applies, in the order that NOTES.md gives. If it's too few
   coins, the same offer would be accepted from a purse that held them.
 - No leader can buy a village that's under a pact, at any price.
-- A leader signs at most one pact a season, and keeps their move. Its 3 coins go from their purse to
-  the village's gift, once and in full, and they always have them. A pact is refused only for the
-  first reason that applies, and then nothing changes.
+- A leader signs at most one pact a season, by `sign` or with an offer. Its 3 coins go from their purse
+  to the village's gift, once and in full. A leader who uses `sign` always has them, and keeps their
+  move. It's refused only for the first reason that applies, and then nothing changes.
+- An offer that's accepted with a pact would be accepted without one, and the same villages would make
+  the same switches. The pact is signed, and paid for, exactly when the village then keeps the leader's
+  time.
 - A pact adds nothing but its coins to a village's benefit. It outlasts the gift, and ends exactly
   when the village switches, even if it comes back.
 - Each threat that `danger` finds is an offer that the rival could really make, at its price and with
@@ -80,7 +91,7 @@ gift, and ends as soon as the village switches, with no refund.
   The offers that a computer leader chooses from leave out no neighbor that it could buy.
 - You move first, then the Abbess, then the Squire, whose move ends the season. Half of each gift is
   then spent, and no gift outlasts the game.
-- Apart from signing a pact, the bells change only as the record of each turn says, and that record is
+- Apart from a pact that's signed before the move, the bells change only as the record of each turn says, and that record is
   true: who paid what, which time each village left, and its benefit before and after.
 - A seat never changes its time, whatever the seed.
 - The pact and the move that a computer leader chooses are never refused. On the game's last turn, the
@@ -104,8 +115,8 @@ prove safe are checked at run time.
 - **What's printed.** Apart from the ending's last words, the proofs stop before a record or a number
   is turned into text. Drawing the map, the tables' columns, the story and the figures in `try`,
   `look` and `danger` are only tested. One test follows whole games by their printed story, and checks
-  each map, pact, score, purse, list of neighbors and verdict against it. Another compares `try` with
-  really making the offer.
+  each map, pact, score, purse, list of neighbors and verdict against it. Others compare `try` with
+  really making the offer, with a pact and without.
 - **That no threat is listed twice.** A test compares the list with really making each rival's offers.
 - **A refusal's words,** and that `offer`, `try` and `sign` print the proved reason. A test reads the
   figure that each refusal quotes, saves up and makes that offer.
@@ -116,7 +127,7 @@ prove safe are checked at run time.
   village to give up its own noon. The proofs take these from the code.
 - **The computer's judgment before the last move:** that it finds tipping points, prefers a bloc that
   would hold without gifts, and weighs what it pays, and that the Squire still makes the best of the
-  deals that do change something. Which pact it signs, and that it signs whenever it should, are only
-  tested too.
+  deals that do change something. Which pact it signs, that it signs whenever it should, and that it
+  adds none to an offer, are only tested too.
 
 Random games are also compared, switch by switch, with a slow model of the rules.

@@ -105,6 +105,14 @@ test "a leader signs in the last season, but not on the last turn" {
   expect earlier.is_last_season() and choose_pact(earlier) == 12
 }
 
+test "a computer leader adds no pact to an offer" (seed: Int) {
+  var game = Game.new(survey.new_valley(seed))
+  while not game.is_over() {
+    expect choose_move(game) is not :offer(Offer { has_pact: true, .. })
+    play_as_computer(edit game)
+  }
+}
+
 test "a computer leader's pacts and offers are never refused" (seed: Int) {
   var game = Game.new(survey.new_valley(seed))
   while not game.is_over() { play_as_computer(edit game) }

@@ -159,6 +159,16 @@ pub fn bell_for(leader: Leader, offer: Offer) -> Bell {
 // Whether the village would take the offer, and still keep the leader's time once the villages had
 // settled.
 fn Board.would_stay(self, leader: Leader, offer: Offer) -> Bool {
+  spec gains = would_gain(@land, @clocks.bells, offer.village, bell_for(leader, offer))
+  spec bought = @clocks.bells[..].with_item_at(offer.village, bell_for(leader, offer))
+  claim if not gains { not result }
+  claim if gains {
+    any tipped: [Switch] {
+      is_settling(@land, bought, tipped)
+        and result == (replayed(bought, tipped)[offer.village].standard == leader.seat)
+    }
+  }
+
   var clocks = copy @clocks
   if clocks.propose(@land, offer.village, bell_for(leader, offer)) is none { return false }
   _ = clocks.settle(@land)

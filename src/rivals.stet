@@ -223,7 +223,9 @@ fn is_wasted(game: Game, offer: Offer) -> Bool {
 // The cheapest offers that each neighbor would take. In the last season there's nothing to save
 // for, and a larger gift is harder to outbid, so each is for the whole purse.
 fn affordable_offers(game: Game) -> List<Offer> {
-  claim every offer in result { would_be_taken(game.board, game.leader(), offer) }
+  claim every offer in result {
+    not offer.has_pact and would_be_taken(game.board, game.leader(), offer)
+  }
 
   // No village that the leader could buy is overlooked, with a right or without.
   claim every village: VillageId {

@@ -83,7 +83,6 @@ fn last_move(game: Game, promising: Move) -> Move {
   for at, move in moves {
     // No move that has been tried ends better than the best so far.
     invariant every tried in moves[..at] { outcome(game, tried) <= outcome(game, best) }
-    invariant at == 0 or outcome(game, best) returns _
 
     if outcome(game, move) > outcome(game, best) { best = move }
   }

@@ -25,7 +25,7 @@ In valley 7, `offer garth` buys one village and wins four:
 | `offer garth` | pay Garth the fewest coins that it would take |
 | `offer garth 9`, `offer garth right`, `offer garth 3 right` | pay more, give a market right, or both |
 | `offer garth pact`, `o g 3 r p` | buy Garth on any of those terms, and sign it for 3 coins more |
-| `try garth` | see who would follow, on any of those terms, and the most that one rival offer could then cost you |
+| `try garth` | see who would follow, on any of those terms, and the greatest loss that `danger` would then show |
 | `danger` | see the rival offers that could cost you households now |
 | `sign hythe` | pay Hythe 3 coins for a pact, and still have your move |
 | `look garth` | see what each time is worth to a village |
@@ -63,61 +63,85 @@ counts the pact in its last line. Your rivals may do the same, but don't choose 
 
 ## What's proved
 
+These rules hold for the computer leaders as they do for you. The proofs cover what the game works
+out. Reading what you type and printing the answers are only tested, as the next section says.
+
+**Villages**
+
 - A village switches only when its own benefit, including payments, strictly improves. That covers
   taking an offer, following others, and drifting away at a season's end.
-- Villages reconsider one at a time, that always ends, and then none wants to change. The first
-  village that wants to switch goes next, and takes its best time, or the first of equals.
+- Villages reconsider one at a time until none wants to change, and that always comes to an end. The
+  first village that wants to switch goes next, and takes its best time, or the first of equals.
+- A seat never changes its time, whatever the seed.
+
+**Offers**
+
+- A neighbor takes an offer exactly when it gains by it, the leader can pay for it and for any pact
+  that it asks for, and it wouldn't bring a second pact that season.
+- A village's price is the fewest coins that it would gain by.
 - An accepted payment leaves the offering leader's purse once and in full, and the village gets all
-  of it. The purses start equal, and nothing else enters or leaves one, apart from the income between
-  seasons.
-- A neighbor takes an offer exactly when the leader can pay it, with any pact that it asks for, the
-  village gains by it, and it wouldn't bring a second pact that season. Its price is the fewest coins
-  that it would gain by. A refused offer changes nothing, not even the turn, and signs no pact.
-- A refusal's reason is the first that applies, in the order that NOTES.md gives. If it's too few
-  coins, the same offer would be accepted from a purse that held them.
+  of it. The purses start equal, and change only by payments and the income between seasons.
+- A refused offer changes nothing: there's no deal and no pact, and you keep your coins and your move.
+- An offer or a `sign` is refused for the first reason that applies, in the order that NOTES.md gives.
+  If that's too few coins, the same offer would be accepted from a purse that held them.
+- The neighbors table has a row for each village that you may bargain with, and for no other.
+
+**Pacts**
+
 - No leader can buy a village that's under a pact, at any price.
 - A leader signs at most one pact a season, by `sign` or with an offer. Its 3 coins go from their purse
-  to the village's gift, once and in full. A leader who uses `sign` always has them, and keeps their
-  move. It's refused only for the first reason that applies, and then nothing changes.
+  to the village's gift, once and in full.
+- You always have the coins to `sign`, and you keep your move. A refused `sign` changes nothing.
 - An offer that's accepted with a pact would be accepted without one, and the same villages would make
-  the same switches. The pact is signed, and paid for, exactly when the village then keeps the leader's
-  time.
+  the same switches. The pact is signed, and paid for, exactly when the village keeps the leader's time
+  once the villages have settled.
 - A pact adds nothing but its coins to a village's benefit. It outlasts the gift, and ends exactly
   when the village switches, even if it comes back.
-- Each threat that `danger` finds is an offer that the rival could really make, at its price and with
-  a right only if coins won't do, with the loss that would really follow. None is missing, they come
-  in the order that NOTES.md gives, and the table is given a row for each.
-- The neighbors table is given a row for each village that you may bargain with, and for no other.
-  The offers that a computer leader chooses from leave out no neighbor that it could buy.
-- You move first, then the Abbess, then the Squire, whose move ends the season. Half of each gift is
-  then spent, and no gift outlasts the game.
-- Apart from a pact that's signed before the move, the bells change only as the record of each turn says, and that record is
-  true: who paid what, which time each village left, and its benefit before and after.
-- A seat never changes its time, whatever the seed.
-- The pact and the move that a computer leader chooses are never refused. On the game's last turn, the
-  Squire signs no pact. He wins if any move would win, and otherwise ties if any move would tie.
-- Before that last move, the Squire never makes a deal that ends the season with every village on the
-  same time, gift, market right and pact as a pass would have.
+
+**Looking ahead**
+
+- Each row of `danger` is an offer that the rival could really make now, with the households that
+  you'd have lost once the villages had settled. The rows come in the order that NOTES.md gives.
+- `danger` misses no such offer at a village's price, with a market right only if coins won't do. An
+  empty table doesn't prove that you're safe: it leaves out higher offers, one rival following the
+  other, and the season's end, which comes straight after the Squire's move.
 - The valley "without gifts" is what the villages would freely settle on if every gift were spent at
   once. It's no forecast: gifts that run out season by season can leave a different map.
-- The winners are the leaders with the most households on their time. The ending comes only once the
-  game is over, and its last words name the winner and their time, or say that it's a tie. Its map is
-  given the final bells to draw.
-- The count of survivors has each time that's still kept, once, with the right villages and
-  households, and the most households first. That the ending prints this count is only tested.
 
-The rules of play hold for the computer's moves as they do for yours. Settling and playing a move are
-proved to end, but nothing is proved never to panic: indexes and arithmetic that the compiler can't
-prove safe are checked at run time.
+**Turns and the ending**
+
+- You move first, then the Abbess, then the Squire, whose move ends the season. Each gift is then
+  halved, rounding down, and no gift outlasts the game.
+- The game records every switch that a move brings, and records it truly: who paid what, which time
+  each village left, and its benefit before and after. The story is printed from that record.
+- The winners are the leaders with the most households on their time. The ending comes only once the
+  game is over, and its last words name the winner and their time, or say that it's a tie.
+- The final map is drawn from the times that the villages ended on.
+- The count of survivors has each time that's still kept, once, with the right number of villages and
+  households, and the most households first.
+
+**The computer leaders**
+
+- The pact and the move that a computer leader chooses are never refused.
+- The offers that it chooses from leave out no neighbor that it could buy.
+- Before his last move, the Squire never makes a deal that ends the season with every village on the
+  same time, gift, market right and pact as a pass would have.
+- On the game's last turn, he signs no pact before his move. He wins if any offer or a pass would win,
+  and otherwise ties if any would tie.
+
+Settling and playing a move are proved to end, but the program isn't proved never to crash. Indexes and
+arithmetic that the compiler can't prove safe are checked as it runs.
 
 ## Where the proofs stop, and what's only tested
 
-- **What's printed.** Apart from the ending's last words, the proofs stop before a record or a number
-  is turned into text. Drawing the map, the tables' columns, the story and the figures in `try`,
-  `look` and `danger` are only tested. One test follows whole games by their printed story, and checks
-  each map, pact, score, purse, list of neighbors and verdict against it. Others compare `try` with
-  really making the offer, with a pact and without.
-- **That no threat is listed twice.** A test compares the list with really making each rival's offers.
+- **What's printed.** Apart from the ending's last words, the proofs stop before anything is turned
+  into text. Drawing the map, the story, the table of survivors and the figures in every table are only
+  tested. One test follows whole games by their printed story, and checks each map, pact, score, purse,
+  list of neighbors and verdict against it.
+- **That `try` tells what `offer` would do.** Tests compare it with really making the offer, with a
+  pact and without.
+- **That no row of `danger` is listed twice.** A test compares the rows with really making each
+  rival's offers.
 - **A refusal's words,** and that `offer`, `try` and `sign` print the proved reason. A test reads the
   figure that each refusal quotes, saves up and makes that offer.
 - **Reading commands,** and that each one reaches the game that's being played.
@@ -127,7 +151,8 @@ prove safe are checked at run time.
   village to give up its own noon. The proofs take these from the code.
 - **The computer's judgment before the last move:** that it finds tipping points, prefers a bloc that
   would hold without gifts, and weighs what it pays, and that the Squire still makes the best of the
-  deals that do change something. Which pact it signs, that it signs whenever it should, and that it
-  adds none to an offer, are only tested too.
+  deals that do change something.
+- **The computer's pacts:** which village it signs, that it signs whenever it should, and that it never
+  adds a pact to an offer, even on the last turn.
 
 Random games are also compared, switch by switch, with a slow model of the rules.

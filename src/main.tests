@@ -291,6 +291,49 @@ test "try ends with the worst that one rival offer could then do" with scenarios
   })
 }
 
+test "try warns of a village that would leave as the Squire's move ends the season" with scenarios {
+  with_game(() => {
+    told = answers(675, "try hythe\ntry hythe pact\noffer hythe pact\n")
+    expect told[2].contains("\nThe Squire paid Nunney 6 coins.\n")
+    expect told[2].contains("\n{season_ends}\n  Hythe turns from Corve time to Ripe time ")
+    expect told[0].ends_with("\nThen one rival offer could cost you 4.")
+    expect told[1].ends_with("\nThen one rival offer could cost you 4.")
+  })
+}
+
+test "danger lists a Squire's offer that costs nothing until the season ends" with scenarios {
+  with_game(() => {
+    expect answers(676, "offer brill\noffer fenny\ndanger\n")[2].lines() == [
+      "Rival         Village  Payment                      You'd lose",
+      "+ The Abbess  Garth    8 coins                              11",
+      "~ The Squire  Garth    7 coins                              11",
+      "~ The Squire  Kersey   11 coins and a market right           9",
+      "+ The Abbess  Fenny    3 coins                               2",
+      "+ The Abbess  Jevon    2 coins                               2",
+    ]
+  })
+}
+
+test "in the last season, danger and try count an end that spends every gift" with scenarios {
+  moves = "offer dunmow\noffer lydd\noffer brill\noffer hythe right\noffer dunmow\n"
+  with_game(() => {
+    told = answers(1151, "{moves}danger\ntry garth right\n")
+    expect told[5].lines() == [
+      "Rival         Village  Payment  You'd lose",
+      "~ The Squire  Hythe    2 coins           5",
+      "~ The Squire  Elham    1 coin            2",
+    ]
+    expect told[6].ends_with("\nThen one rival offer could cost you 5.")
+  })
+}
+
+test "the Abbess signs against what the Squire could cost her by the season's end" with scenarios {
+  with_game(() => {
+    expect answers(113, "offer hythe right\noffer marden right\noffer dunmow\noffer brill\n")[3]
+      .contains("\nThe Abbess paid Pluck 3 coins to sign a pact.\n")
+  })
+}
+
 test "sign makes one pact a season, or gives the first reason why not" with scenarios {
   with_game(() => {
     expect answers(7, "sign garth\nsign orton\nsign corve\n")[..3] == [

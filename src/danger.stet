@@ -1,5 +1,6 @@
 // Where a bloc is weak: the offers that its rivals could make now, and what each would cost it.
 import ./board { Board, Offer, would_be_taken }
+import ./game { Game }
 import ./leaders { Leader }
 import ./valley { VillageId, village_count }
 
@@ -50,6 +51,20 @@ pub fn threats(board: Board, leader: Leader) -> List<Threat> {
   }
 
   found.sorted_by(threat => (-threat.loss, threat.offer.village, Int(threat.rival)))
+}
+
+// No false promise of safety. If an offer that's tried for the Squire would really end the season
+// with fewer households for a leader than his pass, it has a row, with at least that loss.
+pub proof fn no_loss_to_the_squire_is_hidden(game: Game, leader: Leader, offer: Offer) {
+  require game.leader() == :squire, leader != :squire, is_plainest(game.board, :squire, offer)
+  claim if game.after(:offer(offer)) returns dealt and game.after(:pass) returns passed {
+    lost = passed.board.households(leader) - dealt.board.households(leader)
+    if lost > 0 {
+      any threat in threats(game.board, leader) {
+        threat.rival == :squire and threat.offer == offer and threat.loss >= lost
+      }
+    }
+  }
 }
 
 fn threat_from(board: Board, leader: Leader, rival: Leader, village: VillageId) -> Threat? {

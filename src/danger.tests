@@ -1,4 +1,5 @@
-import ./samples { Bid, board_after, valley_with }
+import ./samples { Bid, board_after, play_as_computer, valley_with }
+import ./survey
 import ./valley { Trade }
 
 // The player has bought village 3 with a market right, and it has tipped village 4.
@@ -64,5 +65,28 @@ test "the threats are what the rivals' real offers would cost" (seed: Int, bids:
     expected.sort_by(threat => board.land.villages[threat.offer.village].name[..])
     expected.sort_by(threat => -threat.loss)
     expect threats(board, leader) == expected
+  }
+}
+
+test "a Squire's row has the greater of its loss at once and at the season's real end" (seed: Int) {
+  var game = Game.new(survey.new_valley(seed))
+  while not game.is_over() {
+    // The valley stays as it stands until the Squire's turn.
+    var waited = copy game
+    while waited.leader() != :squire { _ = waited.play(:pass) }
+    leader = game.leader()
+    rows = threats(game.board, leader).filter(threat => threat.rival == :squire)
+    for village in 0..village_count {
+      var bought = copy game.board
+      offer = bid_up(edit bought, :squire, village) else continue
+      at_once = game.board.households(leader) - bought.households(leader)
+      at_end = waited.after(:pass).board.households(leader)
+        - waited.after(:offer(offer)).board.households(leader)
+      loss = if leader == :squire { 0 } else { max(at_once, at_end) }
+      expect rows.filter(row => row.offer == offer).map(row => row.loss)
+        == [loss].filter(lost => lost > 0)
+    }
+
+    play_as_computer(edit game)
   }
 }

@@ -27,6 +27,8 @@
 14. If an offer with a pact is refused, there's neither a deal nor a pact, and I still have my coins
     and my move.
 15. `try` tells what the same `offer` would do.
+16. If `danger` is empty, no Squire's offer that it tries would end the season with fewer households
+    for me than his pass.
 
 ## Other rules
 
@@ -53,8 +55,10 @@
 - `danger` tries each rival's offer to each village that they could buy from their present purse, at
   its price, with a market right only if their coins alone won't do, and with no pact. The village
   needn't be yours.
-- A row's loss is counted once the villages have settled, and before any season's end. The greatest
-  comes first, then by village name, then the Abbess before the Squire.
+- A row's loss is counted once the villages have settled. For the Squire, it's the greater of that
+  and how many fewer households there'd be after the season's end than if he passed, both from the
+  valley as it stands. The last season's end spends every gift. Any loss above 0 is listed. The
+  greatest comes first, then by village name, then the Abbess before the Squire.
 - A `try` that would be accepted ends with the loss in the top row that `danger` would then have.
 - A pact is signed on a leader's own turn, before the move or as part of an offer. Its 3 coins are
   added to the village's gift, and it adds nothing else to the village's benefit. Before the move, a

@@ -47,8 +47,13 @@ right only if their coins won't do, and lists those that would leave you fewer h
     ~ The Squire  Lydd     7 coins                               3
     + The Abbess  Garth    3 coins                               1
 
-The table is no forecast. A rival may pay more or do something else, and each move and each season's
-end changes it.
+The Squire's move ends the season, so each of his rows shows the greater of two losses: what you'd
+lose at once, and how many fewer households you'd have after the season's end than if he passed. Both
+start from the valley as it stands, and the last season's end spends every gift. The last line of a
+`try` counts in the same way, and so does the table from which the Abbess chooses her pact.
+
+The table is no forecast. It tries no higher offers, nor one rival after the other. A rival may pay
+more or do something else, and each move and each season's end changes it.
 
 Before your move you can sign one pact a season, with a village on your time, and so can your rivals.
 The 3 coins are added to its gift, and the map shows its noon in brackets: `#[12:00]#`. Nobody may
@@ -101,10 +106,13 @@ out. Reading what you type and printing the answers are only tested, as the next
 **Looking ahead**
 
 - Each row of `danger` is an offer that the rival could really make now, with the households that
-  you'd have lost once the villages had settled. The rows come in the order that NOTES.md gives.
-- `danger` misses no such offer at a village's price, with a market right only if coins won't do. An
-  empty table doesn't prove that you're safe: it leaves out higher offers, one rival following the
-  other, and the season's end, which comes straight after the Squire's move.
+  you'd have lost once the villages had settled, or for the Squire, the greater of his two losses. The
+  rows come in the order that NOTES.md gives.
+- `danger` misses no such offer at a village's price, with a market right only if coins won't do.
+- If the Squire made such an offer in the valley as it stands, and the season ended with fewer
+  households for you than after his pass, then it has a row, with at least that loss. So if the table
+  is empty, none would. That doesn't prove that you're safe: it leaves out higher offers, one rival
+  following the other, and villages that would drift away even if he passed.
 - The valley "without gifts" is what the villages would freely settle on if every gift were spent at
   once. It's no forecast: gifts that run out season by season can leave a different map.
 
@@ -140,6 +148,7 @@ arithmetic that the compiler can't prove safe are checked as it runs.
   list of neighbors and verdict against it.
 - **That `try` tells what `offer` would do.** Tests compare it with really making the offer, with a
   pact and without.
+- **That `danger` and `try` count the right season's end,** with half of each gift spent or all of it.
 - **That no row of `danger` is listed twice.** A test compares the rows with really making each
   rival's offers.
 - **A refusal's words,** and that `offer`, `try` and `sign` print the proved reason. A test reads the

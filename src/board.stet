@@ -410,6 +410,20 @@ pub fn Board.begin_season(edit self) {
   @signers = [false; leader_count]
 }
 
+// How things would stand if the villages spent their gifts now, as they do when a season ends.
+pub fn Board.once_spent(self, spending: Spending) -> Board {
+  claim result.land == @land and result.purses == @purses
+
+  spec spent = after_spending(@clocks.bells, spending)
+  claim any drift: [Switch] {
+    are_free_choices(@land, spent, drift) and result.clocks.bells[..] == replayed(spent, drift)
+  }
+
+  var board = copy self
+  _ = board.spend_gifts(spending)
+  board
+}
+
 // How things would stand if the railway came now, with nothing but trade and market rights to hold
 // each bloc together.
 pub fn Board.without_gifts(self) -> Board {
@@ -421,7 +435,5 @@ pub fn Board.without_gifts(self) -> Board {
     are_free_choices(@land, spent, drift) and result.clocks.bells[..] == replayed(spent, drift)
   }
 
-  var board = copy self
-  _ = board.spend_gifts(:all_of_it)
-  board
+  @once_spent(:all_of_it)
 }

@@ -1,10 +1,11 @@
 // Where a bloc is weak: the offers that its rivals could make now, and what each would cost it.
 import ./board { Board, Offer, would_be_taken }
-import ./game { Game }
+import ./clocks { Spending }
+import ./game { Game, season_ends_as_foreseen }
 import ./leaders { Leader }
 import ./valley { VillageId, village_count }
 
-// A rival's offer, and the households that it would cost once the villages have settled.
+// A rival's offer, and the households that it would cost.
 pub data Threat { rival: Leader, offer: Offer, loss: Int }
 
 // The offer would be taken, and wouldn't with a coin less. If it has a market right, the rival's
@@ -17,12 +18,26 @@ spec fn is_plainest(board: Board, rival: Leader, offer: Offer) -> Bool {
     and offer.has_right != would_be_taken(board, rival, coins_alone)
 }
 
-spec fn is_threat(board: Board, leader: Leader, threat: Threat) -> Bool {
+spec fn fewer_households(leader: Leader, before: Board, after: Board) -> Int {
+  before.households(leader) - after.households(leader)
+}
+
+// A loss is counted once the villages have settled. For the Squire, it's the greater of that and
+// how many fewer households there'd be after the season's end than if he passed.
+spec fn true_loss(board: Board, leader: Leader, spending: Spending, threat: Threat) -> Int {
+  dealt = board.after(threat.rival, threat.offer)
+  if threat.rival != :squire { return fewer_households(leader, board, dealt) }
+  max(
+    fewer_households(leader, board, dealt),
+    fewer_households(leader, board.once_spent(spending), dealt.once_spent(spending)),
+  )
+}
+
+spec fn is_threat(board: Board, leader: Leader, spending: Spending, threat: Threat) -> Bool {
   threat.rival != leader
     and is_plainest(board, threat.rival, threat.offer)
     and threat.loss > 0
-    and threat.loss
-      == board.households(leader) - board.after(threat.rival, threat.offer).households(leader)
+    and threat.loss == true_loss(board, leader, spending, threat)
 }
 
 // The greatest loss comes first, then the first village in the alphabet, then the rival who moves
@@ -31,9 +46,13 @@ spec fn rank(threat: Threat) -> (Int, Int, Int) {
   (-threat.loss, threat.offer.village, Int(threat.rival))
 }
 
-pub fn threats(board: Board, leader: Leader) -> List<Threat> {
+// `spending` is how much of each gift this season's end will take.
+pub fn threats(board: Board, leader: Leader, spending: Spending) -> List<Threat> {
   // Each is an offer that the rival could really make, with its real loss, and none is missing.
-  claim every threat: Threat { result.has(threat) == is_threat(board, leader, threat) }
+  claim every threat: Threat {
+    result.has(threat) == is_threat(board, leader, spending, threat)
+  }
+
   claim every at in 1..result.size { rank(result[at - 1]) <= rank(result[at]) }
 
   var found = List<Threat>()
@@ -42,11 +61,11 @@ pub fn threats(board: Board, leader: Leader) -> List<Threat> {
       // The threats so far are those to earlier villages, and from earlier rivals to this one.
       invariant every threat: Threat {
         found.has(threat)
-          == (is_threat(board, leader, threat)
+          == (is_threat(board, leader, spending, threat)
             and (threat.offer.village, Int(threat.rival)) < (village, at))
       }
 
-      if threat_from(board, leader, rival, village) is some(threat) { found.push(threat) }
+      if threat_from(board, leader, spending, rival, village) is some(threat) { found.push(threat) }
     }
   }
 
@@ -57,28 +76,55 @@ pub fn threats(board: Board, leader: Leader) -> List<Threat> {
 // with fewer households for a leader than his pass, it has a row, with at least that loss.
 pub proof fn no_loss_to_the_squire_is_hidden(game: Game, leader: Leader, offer: Offer) {
   require game.leader() == :squire, leader != :squire, is_plainest(game.board, :squire, offer)
-  claim if game.after(:offer(offer)) returns dealt and game.after(:pass) returns passed {
+  claim if game.after(:offer(offer)) returns dealt
+      and game.after(:pass) returns passed
+      and loss_from(game.board, leader, game.spending(), :squire, offer) returns _
+      and threats(game.board, leader, game.spending()) returns rows {
     lost = passed.board.households(leader) - dealt.board.households(leader)
     if lost > 0 {
-      any threat in threats(game.board, leader) {
-        threat.rival == :squire and threat.offer == offer and threat.loss >= lost
+      any row in rows {
+        row.rival == :squire and row.offer == offer and row.loss >= lost
       }
     }
   }
+
+  if loss_from(game.board, leader, game.spending(), :squire, offer) returns loss
+      and threats(game.board, leader, game.spending()) returns rows {
+    season_ends_as_foreseen(game, :pass, game.board, leader)
+    season_ends_as_foreseen(game, :offer(offer), game.board.after(:squire, offer), leader)
+    prove if loss > 0 { rows.has(Threat { rival: :squire, offer, loss }) }
+  }
 }
 
-fn threat_from(board: Board, leader: Leader, rival: Leader, village: VillageId) -> Threat? {
+fn threat_from(
+  board: Board,
+  leader: Leader,
+  spending: Spending,
+  rival: Leader,
+  village: VillageId,
+) -> Threat? {
   claim every threat: Threat {
     (result == threat)
       == (threat.rival == rival
         and threat.offer.village == village
-        and is_threat(board, leader, threat))
+        and is_threat(board, leader, spending, threat))
   }
 
   if rival == leader { return none }
   offer = try plainest_offer(board, rival, village)
-  loss = board.households(leader) - board.after(rival, offer).households(leader)
+  loss = loss_from(board, leader, spending, rival, offer)
   if loss > 0 { Threat { rival, offer, loss } } else { none }
+}
+
+// The Squire's move ends the season, so his offer may cost more than it does at once.
+fn loss_from(board: Board, leader: Leader, spending: Spending, rival: Leader, offer: Offer) -> Int {
+  proved require would_be_taken(board, rival, offer)
+
+  dealt = board.after(rival, offer)
+  at_once = board.households(leader) - dealt.households(leader)
+  if rival != :squire { return at_once }
+  passed = board.once_spent(spending)
+  max(at_once, passed.households(leader) - dealt.once_spent(spending).households(leader))
 }
 
 // The village's price, if the rival can pay it, with a market right only if coins alone won't do.

@@ -9,14 +9,14 @@ fn sample(more_roads: [(VillageId, VillageId, Trade)]) -> Board {
 }
 
 test "a bloc that no rival has a road to is in no danger" {
-  expect threats(sample([]), :player) == []
+  expect threats(sample([]), :player, :half) == []
 }
 
 test "a loss counts the villages that would follow, and the greatest comes first" {
   var board = sample([(3, 14, 1), (4, 14, 6), (4, 17, 9)])
   board.begin_season()
   board.begin_season()
-  expect threats(board, :player) == [
+  expect threats(board, :player, :half) == [
     Threat { rival: :abbess, offer: Offer { village: 3, coins: 21 }, loss: 2 },
     Threat { rival: :abbess, offer: Offer { village: 4, coins: 11 }, loss: 1 },
     Threat { rival: :squire, offer: Offer { village: 4, coins: 11 }, loss: 1 },
@@ -25,7 +25,7 @@ test "a loss counts the villages that would follow, and the greatest comes first
 
 // The offers that threaten the player, if village 4 has this much trade with the Abbess's seat.
 fn offers_with_trade(trade: Trade) -> List<Offer> {
-  threats(sample([(4, 14, trade)]), :player).map(threat => threat.offer)
+  threats(sample([(4, 14, trade)]), :player, :half).map(threat => threat.offer)
 }
 
 test "a rival adds a market right only if their coins won't do, and may spend the last of them" {
@@ -48,15 +48,26 @@ fn bid_up(edit board: Board, rival: Leader, village: VillageId) -> Offer? {
   none
 }
 
-test "the threats are what the rivals' real offers would cost" (seed: Int, bids: List<Bid>) {
+test "the threats are what the rivals' real offers would cost" (
+  seed: Int,
+  bids: List<Bid>,
+  spending: Spending,
+) {
   board = board_after(seed, bids)
+  var passed = copy board
+  _ = passed.spend_gifts(spending)
   for leader in Leader.all {
     var expected = List<Threat>()
     for rival in Leader.all.filter(other => other != leader) {
       for village in 0..village_count {
         var after = copy board
         offer = bid_up(edit after, rival, village) else continue
-        loss = board.households(leader) - after.households(leader)
+        var loss = board.households(leader) - after.households(leader)
+        if rival == :squire {
+          _ = after.spend_gifts(spending)
+          loss = max(loss, passed.households(leader) - after.households(leader))
+        }
+
         if loss > 0 { expected.push(Threat { rival, offer, loss }) }
       }
     }
@@ -64,7 +75,7 @@ test "the threats are what the rivals' real offers would cost" (seed: Int, bids:
     expected.sort_by(threat => Int(threat.rival))
     expected.sort_by(threat => board.land.villages[threat.offer.village].name[..])
     expected.sort_by(threat => -threat.loss)
-    expect threats(board, leader) == expected
+    expect threats(board, leader, spending) == expected
   }
 }
 
@@ -75,7 +86,7 @@ test "a Squire's row has the greater of its loss at once and at the season's rea
     var waited = copy game
     while waited.leader() != :squire { _ = waited.play(:pass) }
     leader = game.leader()
-    rows = threats(game.board, leader).filter(threat => threat.rival == :squire)
+    rows = threats(game.board, leader, game.spending()).filter(threat => threat.rival == :squire)
     for village in 0..village_count {
       var bought = copy game.board
       offer = bid_up(edit bought, :squire, village) else continue

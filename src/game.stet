@@ -4,7 +4,8 @@ import ./board {
   is_paid_pact, is_true_deal, pact_changes_no_switch, pact_price, would_be_taken,
 }
 import ./clocks {
-  Switch, after_spending, alike_valleys_settle_alike, are_alike, are_free_choices, replayed,
+  Spending, Switch, after_spending, alike_valleys_settle_alike, are_alike, are_free_choices,
+  is_settling, replayed,
 }
 import ./leaders { Leader, are_seats_secure, leader_count }
 import ./valley { Valley, VillageId }
@@ -51,6 +52,12 @@ pub fn Game.seasons_past(self) -> Int { @turns_taken / leader_count }
 pub fn Game.is_last_season(self) -> Bool { @seasons_past() == season_count - 1 }
 
 pub fn Game.is_last_turn(self) -> Bool { @turns_taken == turn_count - 1 }
+
+// How much of each gift is spent as this season ends. If gifts outlasted the game, whoever moved
+// last could simply buy it.
+pub fn Game.spending(self) -> Spending {
+  if @is_last_season() { :all_of_it } else { :half }
+}
 
 // Whose turn it is.
 pub fn Game.leader(self) -> Leader { Leader.all[@turns_taken % leader_count] }
@@ -163,6 +170,7 @@ pub fn Game.play(edit self, move: Move) -> Turn {
 
   leader = @leader()
   is_last_turn = @is_last_turn()
+  spending = @spending()
   deal: Deal? = match move {
     :offer(offer) => @board.make_offer(leader, offer)
     :pass => none
@@ -170,14 +178,9 @@ pub fn Game.play(edit self, move: Move) -> Turn {
 
   @turns_taken += 1
   if @turns_taken % leader_count != 0 { return Turn { leader, deal, drift: none } }
-
-  // If gifts outlasted the game, whoever moved last could simply buy it.
-  if is_last_turn {
-    return Turn { leader, deal, drift: @board.spend_gifts(:all_of_it) }
-  }
-
-  @board.begin_season()
-  Turn { leader, deal, drift: @board.spend_gifts(:half) }
+  drift = @board.spend_gifts(spending)
+  if not is_last_turn { @board.begin_season() }
+  Turn { leader, deal, drift }
 }
 
 // The game as it would stand after this move, which has to be one that's allowed.
@@ -193,6 +196,74 @@ pub fn Game.after(self, move: Move) -> Game {
   var game = copy self
   _ = game.play(move) catch _ { panic("only a move that's allowed is tried") }
   game
+}
+
+// The Squire's move ends the season with the same scores as spending the gifts on `dealt`, which is
+// the board after his deal, if he makes one.
+pub proof fn season_ends_as_foreseen(game: Game, move: Move, dealt: Board, leader: Leader) {
+  require game.leader() == :squire, is_dealt(game, move, dealt)
+  claim if game.after(move) returns real and dealt.once_spent(game.spending()) returns foreseen {
+    real.board.households(leader) == foreseen.households(leader)
+  }
+
+  if game.after(move) returns real and dealt.once_spent(game.spending()) returns foreseen {
+    spent = after_spending(dealt.clocks.bells, game.spending())
+    prove every turn: Turn {
+      if turn.leader == :squire
+          and tells_of_move(game.board, move, turn)
+          and turn.deal is some(made) {
+        after_deal(game.board.clocks.bells, made) == dealt.clocks.bells[..]
+      }
+    } by {
+      deal_is_foreseen(game, move, dealt, turn)
+    }
+
+    prove any drift: [Switch] {
+      are_free_choices(game.board.land, spent, drift)
+        and real.board.clocks.bells[..] == replayed(spent, drift)
+    }
+
+    prove every one: [Switch] {
+      every other: [Switch] {
+        if is_settling(game.board.land, spent, one) and is_settling(game.board.land, spent, other) {
+          one == other
+        }
+      }
+    } by {
+      alike_valleys_settle_alike(game.board.land, spent, spent, one, other)
+    }
+
+    prove real.board.clocks.bells[..] == foreseen.clocks.bells[..]
+  }
+}
+
+pub spec fn is_dealt(game: Game, move: Move, dealt: Board) -> Bool {
+  :offer(offer) = move else return dealt == game.board
+  dealt.land == game.board.land and not offer.has_pact and any deal: Deal {
+    deal.offer == offer
+      and is_true_deal(game.board.land, game.board.clocks.bells, game.leader(), deal)
+      and dealt.clocks.bells[..] == after_deal(game.board.clocks.bells, deal)
+  }
+}
+
+proof fn deal_is_foreseen(game: Game, move: Move, dealt: Board, turn: Turn) {
+  require is_dealt(game, move, dealt),
+    turn.leader == game.leader(),
+    tells_of_move(game.board, move, turn)
+  claim if turn.deal is some(made) {
+    after_deal(game.board.clocks.bells, made) == dealt.clocks.bells[..]
+  }
+
+  if turn.deal is some(made) {
+    prove every deal: Deal {
+      if deal.offer == made.offer
+          and is_true_deal(game.board.land, game.board.clocks.bells, game.leader(), deal) {
+        deal == made
+      }
+    } by {
+      pact_changes_no_switch(game.board, game.leader(), deal, made)
+    }
+  }
 }
 
 // The railway takes every gift, so a pact that comes with the last move can't change the score.

@@ -56,7 +56,10 @@ pub fn rules() -> Text {
     settled. If it has left your time by then, you keep those coins.
 
     The danger table tries each offer that a rival could afford now, at its price,
-    with a market right only if coins won't do. It's no forecast: a rival may pay
+    with a market right only if coins won't do. The Squire's move ends the season,
+    so his rows show the greater of two losses: what you'd lose at once, and how
+    many fewer households you'd have after the season's end than if he passed.
+    Both start from the valley as it stands. It's no forecast: a rival may pay
     more or do something else, and each move and each season's end changes it.
     A try ends with the greatest loss that the table would then show.
     """

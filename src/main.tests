@@ -49,11 +49,7 @@ test "every map, score and verdict is what the story told" (seed: Int, bids: [Bi
 
 test "any of the leaders can win, or they can tie" with scenarios {
   (seed, offers, verdict) = each(
-    (
-      7,
-      "o garth right\no elham\no quarley\no garth\no dunmow\no quarley\n",
-      "Corve time. You win!",
-    ),
+    (7, "o garth right\no elham\no quarley\no garth\no elham\no quarley\n", "Corve time. You win!"),
     (2, "", "Orton time. The Abbess wins."),
     (1, "", "Ripe time. The Squire wins."),
     (38, "", "Orton time and Ripe time. It's a tie."),
@@ -188,7 +184,7 @@ test "map, look, try and a refusal all answer about the game as it stands" with 
   (command, answer) = each(
     ("map", views.situation(game.board).join("\n")),
     ("look garth", views.accounts(game.board, 6).join("\n")),
-    ("try marden 2", views.preview(game.board, Offer { village: 12, coins: 2 }).join("\n")),
+    ("try marden 2", views.preview(game.board, :half, Offer { village: 12, coins: 2 }).join("\n")),
     ("offer garth", "Garth already keeps your time."),
     ("help", help.rules()),
   )

@@ -24,14 +24,14 @@ pub fn choose_pact(game: Game) -> VillageId? {
   claim if result is some(village) {
     reason_not_to_sign(game, village) is none
       and not game.is_last_turn()
-      and any threat in danger.threats(game.board, game.leader()) {
+      and any threat in danger.threats(game.board, game.leader(), game.spending()) {
         threat.offer.village == village and threat.loss >= 4
       }
   }
 
   if game.is_last_turn() { return none }
   leader = game.leader()
-  threats = danger.threats(game.board, leader)
+  threats = danger.threats(game.board, leader, game.spending())
   threat = try threats.first_where(each => {
     game.board.is_in_bloc(leader, each.offer.village) and each.loss >= loss_worth_a_pact
   })

@@ -94,7 +94,7 @@ test "a leader signs in the last season, but not on the last turn" {
     if game.leader() == :player { _ = game.play(:pass) } else { play_as_computer(edit game) }
   }
 
-  expect danger.threats(game.board, :squire).any(threat => {
+  expect danger.threats(game.board, :squire, :all_of_it).any(threat => {
     threat.loss >= 4 and game.board.is_in_bloc(:squire, threat.offer.village)
   })
 

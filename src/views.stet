@@ -1,7 +1,7 @@
 // What the player is shown to help them choose a move.
 import unicode
 import ./board { Board, Offer, PactRefusal, Refusal, pact_price }
-import ./clocks { Bell }
+import ./clocks { Bell, Spending }
 import ./danger
 import ./leaders { Leader, seated_at }
 import ./map
@@ -59,17 +59,17 @@ fn neighbors_table(board: Board) -> Text {
   unicode.format_table(rows, [:left, :left, :right, :right, :right]).trim_end()
 }
 
-pub fn danger_table(board: Board) -> Text {
+pub fn danger_table(board: Board, spending: Spending) -> Text {
   // There's a table if there's any threat. Below its heading, it has a row for each, and no other.
-  claim (unicode.format_table called) == (danger.threats(board, :player).size > 0)
+  claim (unicode.format_table called) == (danger.threats(board, :player, spending).size > 0)
   claim before unicode.format_table(rows, _) {
-    rows.size == danger.threats(board, :player).size + 1
-      and every at, threat in danger.threats(board, :player) {
+    rows.size == danger.threats(board, :player, spending).size + 1
+      and every at, threat in danger.threats(board, :player, spending) {
         rows[at + 1].get(1) == board.land.villages[threat.offer.village].name
       }
   }
 
-  threats = danger.threats(board, :player)
+  threats = danger.threats(board, :player, spending)
   if threats.is_empty() { return "No rival offer could cost you a household now." }
   var rows: List<List<Text>> = [["Rival", "Village", "Payment", "You'd lose"]]
   for threat in threats {
@@ -123,7 +123,7 @@ fn account_row(board: Board, village: VillageId, verb: Str, bell: Bell) -> List<
 }
 
 // What would come of the player's offer, tried on a copy of the board.
-pub fn preview(board: Board, offer: Offer) -> List<Text> {
+pub fn preview(board: Board, spending: Spending, offer: Offer) -> List<Text> {
   var after = copy board
   deal = after.make_offer(:player, offer) catch reason { return [refusal(board, offer, reason)] }
   lasting = after.without_gifts().households(:player)
@@ -131,11 +131,11 @@ pub fn preview(board: Board, offer: Offer) -> List<Text> {
   ["If you paid {board.land.villages[offer.village].name} {story.payment(offer)}{pact}:"]
     + story.deal(board.land, deal)
     + ["You'd have {after.households(:player)} households, or {lasting} without gifts."]
-    + [worst_danger(after)]
+    + [worst_danger(after, spending)]
 }
 
-fn worst_danger(board: Board) -> Text {
-  threats = danger.threats(board, :player)
+fn worst_danger(board: Board, spending: Spending) -> Text {
+  threats = danger.threats(board, :player, spending)
   worst = threats.first() else return "Then no rival offer could cost you any."
   "Then one rival offer could cost you {worst.loss}."
 }

@@ -137,6 +137,32 @@ test "the Squire's last deal may come to nothing, if no move would end better" w
   })
 }
 
+test "the Squire passes rather than give the player's win to the Abbess for nothing"
+    with scenarios {
+  // Ickle would take his 36 coins and leave him again, and Dunmow would leave the player.
+  moves = "offer garth\noffer marden right pact\noffer lydd pact\noffer quarley pact\npass\n"
+    + "offer dunmow\n"
+  with_game(() => {
+    printed = audit_game(270, moves)
+    expect printed.contains("\nThe Squire made no offer.\n\nA whistle sounds ")
+    expect printed.contains("\nCorve time  12:00  # You                7          28\n")
+    expect printed.contains("\nOrton time  12:07  + The Abbess         8          26\n")
+    expect printed.ends_with(" You win!\n")
+  })
+}
+
+test "the Squire makes a last deal that wins, even if its village leaves him" with scenarios {
+  moves = "offer hythe right\noffer marden right\n" + "offer dunmow\n".repeat(3) + "offer hythe\n"
+  with_game(() => {
+    printed = audit_game(212, moves)
+    expect printed.contains("\nThe Squire paid Quarley 7 coins.\n")
+    expect printed.contains(
+      "\n  Quarley turns from Ripe time to its own noon (benefit -2 -> 0).\n\n=== The railway "
+    )
+    expect printed.ends_with(" The Squire wins.\n")
+  })
+}
+
 test "the Squire doesn't throw the game away with the last move" with scenarios {
   (seed, offers) = each(
     // He wins by passing, and wouldn't by buying Lydd, which looks the most promising.

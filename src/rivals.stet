@@ -44,6 +44,14 @@ spec fn ends_no_worse(chosen: Board, other: Board, leader: Leader) -> Bool {
     and (if is_winner(other, leader) { is_winner(chosen, leader) })
 }
 
+// A better result, or the same result with more households.
+spec fn ends_better(chosen: Board, other: Board, leader: Leader) -> Bool {
+  ends_no_worse(chosen, other, leader)
+    and if ends_no_worse(other, chosen, leader) {
+      chosen.households(leader) > other.households(leader)
+    }
+}
+
 pub fn choose_move(game: Game) -> Move {
   // A computer leader's move is never refused, so the game can't stop on its turn.
   claim is_allowed(game, result)
@@ -54,6 +62,13 @@ pub fn choose_move(game: Game) -> Move {
       if game.after(result) returns chosen and game.after(move) returns other {
         ends_no_worse(chosen.board, other.board, game.leader())
       }
+    }
+  }
+
+  // The game's last deal always ends better for its leader than a pass.
+  claim if game.is_last_turn() and result is :offer(_) {
+    if game.after(result) returns dealt and game.after(:pass) returns passed {
+      ends_better(dealt.board, passed.board, game.leader())
     }
   }
 

@@ -105,6 +105,23 @@ test "a leader signs in the last season, but not on the last turn" {
   expect earlier.is_last_season() and choose_pact(earlier) == 12
 }
 
+// The Squire's result, from 2 for a win to 0 for a loss, and then his households.
+fn squire_ending(game: Game, move: Move) -> (Int, Int) {
+  over = game.after(move)
+  winners = over.winners()
+  (Int(winners.has(:squire)) + Int(winners == [:squire]), over.board.households(:squire))
+}
+
+test "the Squire makes the last deal that he'd choose just if it ends better than a pass" (
+  seed: Int,
+) {
+  var game = Game.new(survey.new_valley(seed))
+  while not game.is_last_turn() { play_as_computer(edit game) }
+  chosen = last_move(game, most_promising(game))
+  is_better = squire_ending(game, chosen) > squire_ending(game, :pass)
+  expect choose_move(game) == if is_better { chosen } else { :pass }
+}
+
 test "a computer leader adds no pact to an offer" (seed: Int) {
   var game = Game.new(survey.new_valley(seed))
   while not game.is_over() {

@@ -29,6 +29,7 @@
 15. `try` tells what the same `offer` would do.
 16. If `danger` is empty, no Squire's offer that it tries would end the season with fewer households
     for me than his pass.
+17. The Squire's last deal always ends better for him than a pass.
 
 ## Other rules
 
@@ -43,8 +44,11 @@
 - Until the last move, a computer leader weighs one deal ahead, and doesn't look at a reply.
 - In seasons 1 to 5, the Squire leaves out any deal that would end the season with every village on
   the same time, gift, market right and pact as a pass, and makes the best of his other moves. He may
-  still pay just to make a village forfeit a rival's gift, right or pact. His last deal, any of the
-  Abbess's, or anyone's pact may come to nothing.
+  still pay just to make a village forfeit a rival's gift, right or pact. Any of the Abbess's
+  deals, or anyone's pact, may come to nothing.
+- On the game's last turn, the Squire picks his most promising move, unless another would give him a
+  better result: a win, then a tie, then a loss. He then passes instead, unless that deal ends with a
+  better result than a pass, or the same result with more households of his own.
 - Each leader starts with 10 coins and 2 market rights, and gets 6 coins between seasons. Coins that
   are left at the end count for nothing.
 - A leader can't pay a village that already keeps their time, or bargain for a rival's seat.

@@ -136,6 +136,8 @@ out. Reading what you type and printing the answers are only tested, as the next
   same time, gift, market right and pact as a pass would have.
 - On the game's last turn, he signs no pact before his move. He wins if any offer or a pass would win,
   and otherwise ties if any would tie.
+- His last deal always ends better for him than a pass: with a better result, or with the same result
+  and more households.
 
 Settling and playing a move are proved to end, but the program isn't proved never to crash. Indexes and
 arithmetic that the compiler can't prove safe are checked as it runs.
@@ -161,6 +163,7 @@ arithmetic that the compiler can't prove safe are checked as it runs.
 - **The computer's judgment before the last move:** that it finds tipping points, prefers a bloc that
   would hold without gifts, and weighs what it pays, and that the Squire still makes the best of the
   deals that do change something.
+- **That the Squire still makes a last deal that gains him only households.**
 - **The computer's pacts:** which village it signs, that it signs whenever it should, and that it never
   adds a pact to an offer, even on the last turn.
 

@@ -125,13 +125,12 @@ test "the Squire may pay just to end a rival's pact" with scenarios {
   })
 }
 
-test "the Squire's last deal may come to nothing, if no move would end better" with scenarios {
+test "the Squire passes rather than make a last deal that would come to nothing" with scenarios {
+  // Lydd would take his 18 coins, and be back on Orton time as the railway comes.
   with_game(() => {
     expect squire_in_season(0, 6) == [
-      "The Squire paid Lydd 18 coins.",
-      "  Lydd turns from Orton time to Ripe time (benefit 7 -> 15).",
+      "The Squire made no offer.",
       "A whistle sounds down the valley, and the last of the gifts is spent.",
-      "  Lydd turns from Ripe time to Orton time (benefit -3 -> 7).",
       "  Quarley turns from Orton time to its own noon (benefit -1 -> 0).",
     ]
   })
@@ -604,6 +603,7 @@ test "an offer can carry a pact in every season" with scenarios {
   with_game(() => {
     printed = audit_game(2, moves)
     expect signed_on_last_map(printed) == ["#Dunmow", "#Garth", "#Lydd", "#Marden", "#Quarley"]
+    expect printed.contains("\nThe Squire made no offer.\n\nA whistle sounds ")
     expect printed.contains("\nCorve time   12:00  # You               10          30\n")
     expect printed.ends_with(" You win!\n")
   })

@@ -81,7 +81,22 @@ pub fn choose_move(game: Game) -> Move {
   }
 
   promising = most_promising(game)
-  if game.is_last_turn() { last_move(game, promising) } else { promising }
+  if not game.is_last_turn() { return promising }
+  best = last_move(game, promising)
+  if beats_a_pass(game, best) { best } else { :pass }
+}
+
+// Whether the last move would bring a better result than a pass, or the same with more households.
+fn beats_a_pass(game: Game, move: Move) -> Bool {
+  claim game.after(move) returns _ and game.after(:pass) returns _
+  claim result == ends_better(game.after(move).board, game.after(:pass).board, game.leader())
+
+  (outcome(game, move), households_after(game, move))
+    > (outcome(game, :pass), households_after(game, :pass))
+}
+
+fn households_after(game: Game, move: Move) -> Int {
+  game.after(move).board.households(game.leader())
 }
 
 // Nothing follows the last move, so there's no need to guess: each move is played to the end. The
@@ -227,7 +242,7 @@ fn most_promising(game: Game) -> Move {
 }
 
 // The Squire's move ends the season, so he can see whether a deal would be undone at once, and
-// leave every village as a pass would. His last move is judged only by who wins.
+// leave every village as a pass would. His last move is judged by how the game ends.
 fn is_wasted(game: Game, offer: Offer) -> Bool {
   game.leader() == :squire
     and not game.is_last_season()

@@ -178,6 +178,19 @@ test "the Squire takes a tie if no last move would win" with scenarios {
   with_game(() => { expect audit_game(2393, "").ends_with(" It's a tie.\n") })
 }
 
+test "the Abbess doesn't guard against the player after their last move" with scenarios {
+  // Only the player could have bought Fenny, and signing it would leave her too few coins for
+  // Brill.
+  moves = "pass\noffer dunmow 10\noffer dunmow 12 right\noffer garth 2 right\npass\npass\n"
+  with_game(() => {
+    last = answers(273, moves)[5]
+    expect openings(last)[..3]
+      == ["You made no offer.", "The Abbess paid Brill 6 coins.", "The Squire made no offer."]
+    expect last.contains("\nOrton time    12:07  + The Abbess         8          24\n")
+    expect last.ends_with(" The Abbess wins.")
+  })
+}
+
 test "an accepted offer tips its partners, and comes out of the purse" with scenarios {
   with_game(() => {
     printed = transcript("offer garth 9\n")

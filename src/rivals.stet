@@ -20,12 +20,15 @@ const loss_worth_a_pact = 4
 pub fn choose_pact(game: Game) -> VillageId? {
   require not game.has_signed()
 
-  // A computer leader's pact is never refused, and is to meet a real threat to that village.
+  // A computer leader's pact is never refused, and is to meet a real threat to that village,
+  // from a rival who has a move to come.
   claim if result is some(village) {
     reason_not_to_sign(game, village) is none
       and not game.is_last_turn()
       and any threat in danger.threats(game.board, game.leader(), game.spending()) {
-        threat.offer.village == village and threat.loss >= 4
+        threat.offer.village == village
+          and threat.loss >= 4
+          and if game.is_last_season() { Int(threat.rival) > Int(game.leader()) }
       }
   }
 

@@ -105,6 +105,22 @@ test "a leader signs in the last season, but not on the last turn" {
   expect earlier.is_last_season() and choose_pact(earlier) == 12
 }
 
+test "the Abbess signs against both rivals, but in the last season just the Squire" (seed: Int) {
+  var game = Game.new(survey.new_valley(seed))
+  while not game.is_over() {
+    // From the fifth season, the player saves up, and so has the coins to be a threat.
+    if game.leader() == :player and game.seasons_past() >= 4 { _ = game.play(:pass) }
+    if game.leader() == :abbess {
+      rows = danger.threats(game.board, :abbess, game.spending())
+        .filter(row => row.rival == :squire or game.seasons_past() < 5)
+        .filter(row => row.loss >= 4 and game.board.is_in_bloc(:abbess, row.offer.village))
+      expect choose_pact(game) == rows.first()?.offer.village
+    }
+
+    play_as_computer(edit game)
+  }
+}
+
 // The Squire's result, from 2 for a win to 0 for a loss, and then his households.
 fn squire_ending(game: Game, move: Move) -> (Int, Int) {
   over = game.after(move)

@@ -76,8 +76,8 @@
 - A pact outlasts the gift, but ends as soon as its village switches, even if it comes back within the
   same move. Nothing is refunded.
 - Before its move, a computer leader signs the village in the first row of its own danger table that
-  keeps its time and would cost it 4 or more households. That table counts both other leaders, even
-  one who has no move left. The Squire signs none on the game's last turn.
+  keeps its time and would cost it 4 or more households. Only the rows of a rival who has a move to
+  come are counted. So in the last season the Abbess counts the Squire's alone, and he signs none.
 - A seat holds its leader's own market, which is worth so much that it never wants to switch.
 - Unpaid, a village may take up any village's time, whether or not a leader backs it.
 - After each change, the first village in the alphabet that wants to switch goes next. It takes the

@@ -131,6 +131,8 @@ out. Reading what you type and printing the answers are only tested, as the next
 **The computer leaders**
 
 - The pact and the move that a computer leader chooses are never refused.
+- It signs only a village that a rival with a move to come could buy, at a loss of 4 households or
+  more. So in the last season, the Abbess guards against the Squire alone.
 - The offers that it chooses from leave out no neighbor that it could buy.
 - Before his last move, the Squire never makes a deal that ends the season with every village on the
   same time, gift, market right and pact as a pass would have.

@@ -62,6 +62,11 @@ pub fn Game.spending(self) -> Spending {
 // Whose turn it is.
 pub fn Game.leader(self) -> Leader { Leader.all[@turns_taken % leader_count] }
 
+// Whether this leader has a turn to come after the present one.
+pub fn Game.moves_again(self, leader: Leader) -> Bool {
+  (season_count - 1) * leader_count + Int(leader) > @turns_taken
+}
+
 // Whether the leader whose turn it is has signed a pact this season.
 pub fn Game.has_signed(self) -> Bool { @board.has_signed(@leader()) }
 

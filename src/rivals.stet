@@ -16,7 +16,7 @@ const coins_per_right = 12
 const loss_worth_a_pact = 4
 
 // The village to sign before the move: the first of the leader's own that it would hurt to lose.
-// After the last move, no rival is left to guard against.
+// A rival who has made their last move isn't worth guarding against.
 pub fn choose_pact(game: Game) -> VillageId? {
   require not game.has_signed()
 
@@ -32,11 +32,12 @@ pub fn choose_pact(game: Game) -> VillageId? {
       }
   }
 
-  if game.is_last_turn() { return none }
   leader = game.leader()
   threats = danger.threats(game.board, leader, game.spending())
   threat = try threats.first_where(each => {
-    game.board.is_in_bloc(leader, each.offer.village) and each.loss >= loss_worth_a_pact
+    game.moves_again(each.rival)
+      and game.board.is_in_bloc(leader, each.offer.village)
+      and each.loss >= loss_worth_a_pact
   })
 
   threat.offer.village

@@ -99,6 +99,15 @@ test "if the Squire's best deal would come to nothing, he makes the next best" w
   })
 }
 
+test "the Squire makes his next best deal rather than one that weakens him" with scenarios {
+  // Pluck would take his payment, and leave as the season ends, with Quarley.
+  with_game(() => {
+    told = answers(925, "offer garth\noffer kersey right pact\n")[1]
+    expect told.contains("\nThe Squire paid Lydd a market right.\n")
+    expect told.lines().has("~ The Squire          18             18     13       1")
+  })
+}
+
 test "the Squire may pay just to make a village forfeit a rival's right" with scenarios {
   // The map ends as it would after a pass, but Pluck no longer has the Abbess's market right.
   with_game(() => {

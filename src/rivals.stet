@@ -84,6 +84,14 @@ pub fn choose_move(game: Game) -> Move {
     }
   }
 
+  // Nor does he ever pay to end such a season with fewer households than a pass would have left
+  // him.
+  claim if game.leader() == :squire and not game.is_last_season() {
+    if game.after(result) returns dealt and game.after(:pass) returns passed {
+      dealt.board.households(:squire) >= passed.board.households(:squire)
+    }
+  }
+
   promising = most_promising(game)
   if not game.is_last_turn() { return promising }
   best = last_move(game, promising)

@@ -30,6 +30,7 @@
 16. If `danger` is empty, no Squire's offer that it tries would end the season with fewer households
     for me than his pass.
 17. The Squire's last deal always ends better for him than a pass.
+18. Before the last season, no Squire's deal ends the season with fewer households for him than a pass.
 
 ## Other rules
 
@@ -42,10 +43,10 @@
 - Each season you move first, then the Abbess, then the Squire. A move is one deal or a pass. The
   seats aren't equally strong, and nothing makes up for that. The seats and this order stay for good.
 - Until the last move, a computer leader weighs one deal ahead, and doesn't look at a reply.
-- In seasons 1 to 5, the Squire leaves out any deal that would end the season with every village on
-  the same time, gift, market right and pact as a pass, and makes the best of his other moves. He may
-  still pay just to make a village forfeit a rival's gift, right or pact. Any of the Abbess's
-  deals, or anyone's pact, may come to nothing.
+- In seasons 1 to 5, the Squire leaves out any deal that would end the season with fewer households for
+  him than a pass, or with every village on the same time, gift, market right and pact as a pass, and
+  makes the best of his other moves. He may still pay just to make a village forfeit a rival's gift,
+  right or pact. Any of the Abbess's deals, or anyone's pact, may come to nothing.
 - On the game's last turn, the Squire picks his most promising move, unless another would give him a
   better result: a win, then a tie, then a loss. He then passes instead, unless that deal ends with a
   better result than a pass, or the same result with more households of his own.

@@ -135,7 +135,8 @@ out. Reading what you type and printing the answers are only tested, as the next
   more. So in the last season, the Abbess guards against the Squire alone.
 - The offers that it chooses from leave out no neighbor that it could buy.
 - Before his last move, the Squire never makes a deal that ends the season with every village on the
-  same time, gift, market right and pact as a pass would have.
+  same time, gift, market right and pact as a pass would have, nor one that ends it with fewer
+  households for him than a pass.
 - On the game's last turn, he signs no pact before his move. He wins if any offer or a pass would win,
   and otherwise ties if any would tie.
 - His last deal always ends better for him than a pass: with a better result, or with the same result
@@ -164,7 +165,7 @@ arithmetic that the compiler can't prove safe are checked as it runs.
   village to give up its own noon. The proofs take these from the code.
 - **The computer's judgment before the last move:** that it finds tipping points, prefers a bloc that
   would hold without gifts, and weighs what it pays, and that the Squire still makes the best of the
-  deals that do change something.
+  deals that he doesn't leave out.
 - **That the Squire still makes a last deal that gains him only households.**
 - **The computer's pacts:** which village it signs, that it signs whenever it should, and that it never
   adds a pact to an offer, even on the last turn.

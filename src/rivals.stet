@@ -253,12 +253,13 @@ fn most_promising(game: Game) -> Move {
   best
 }
 
-// The Squire's move ends the season, so he can see whether a deal would be undone at once, and
-// leave every village as a pass would. His last move is judged by how the game ends.
+// The Squire's move ends the season, so he can see whether a deal would leave every village as a
+// pass would, or leave him fewer households. His last move is judged by how the game ends.
 fn is_wasted(game: Game, offer: Offer) -> Bool {
-  game.leader() == :squire
-    and not game.is_last_season()
-    and game.after(:offer(offer)).board.clocks == game.after(:pass).board.clocks
+  if game.leader() != :squire or game.is_last_season() { return false }
+  dealt = game.after(:offer(offer)).board
+  passed = game.after(:pass).board
+  dealt.clocks == passed.clocks or dealt.households(:squire) < passed.households(:squire)
 }
 
 // The cheapest offers that each neighbor would take. In the last season there's nothing to save

@@ -599,6 +599,29 @@ test "a village that has already left again signs no pact, first or second" with
   })
 }
 
+test "try says when an offer's village would sign no pact" with scenarios {
+  with_game(() => {
+    told =
+      answers(1085, "offer garth right\noffer fenny\ntry lydd\ntry lydd pact\ntry jevon pact\n")
+    expect told[3].lines() == [
+      "If you paid Lydd 9 coins, and 3 coins for a pact:",
+      "  Lydd turns from Orton time to Corve time (benefit 4 -> 5).",
+      "  Quarley tips from Orton time to Ripe time (benefit -1 -> 1).",
+      "  Lydd tips from Corve time to Ripe time (benefit 5 -> 6).",
+      "Lydd would sign no pact, and you'd keep those 3 coins.",
+      "You'd have 10 households, or 8 without gifts.",
+      "Then one rival offer could cost you 2.",
+    ]
+    expect told[2].lines()[1..] == told[3].lines()[1..4] + told[3].lines()[5..]
+    expect told[4].lines() == [
+      "If you paid Jevon 8 coins, and 3 coins for a pact:",
+      "  Jevon turns from its own noon to Corve time (benefit 0 -> 1).",
+      "You'd have 12 households, or 8 without gifts.",
+      "Then no rival offer could cost you any.",
+    ]
+  })
+}
+
 test "after a sign, an offer's pact has to wait for the next season" with scenarios {
   verb = each("offer", "try")
   with_game(() => {

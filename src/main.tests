@@ -671,7 +671,14 @@ test "try refuses or tells of the switches just as offer then does" (seed: Int, 
       if tried[0].starts_with("If you paid ") {
         expect tried[0].replace(", and 3 coins for a pact", "")
           == "If you {made[0][4..made[0].size - 1]}:"
-        expect tried[1..tried.size - 2] == made[1..]
+        var expected = made[1..].map(line => "{line}")
+        is_signed = told[at].cut_text("\n\n").1?.starts_with("You paid ") == true
+        if lines[at].ends_with(" pact") and not is_signed {
+          village = made[0].words().get(2) else panic("no village was paid")
+          expected.push("{village} would sign no pact, and you'd keep those 3 coins.")
+        }
+
+        expect tried[1..tried.size - 2].map(line => "{line}") == expected
       } else {
         expect tried == made
       }

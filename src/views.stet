@@ -1,6 +1,6 @@
 // What the player is shown to help them choose a move.
 import unicode
-import ./board { Board, Offer, PactRefusal, Refusal, pact_price }
+import ./board { Board, Offer, PactRefusal, Refusal, pact_price, would_be_taken }
 import ./clocks { Bell, Spending }
 import ./danger
 import ./leaders { Leader, seated_at }
@@ -124,6 +124,15 @@ fn account_row(board: Board, village: VillageId, verb: Str, bell: Bell) -> List<
 
 // What would come of the player's offer, tried on a copy of the board.
 pub fn preview(board: Board, spending: Spending, offer: Offer) -> List<Text> {
+  // If the offer would be accepted and leave its village without the pact that it asks for, the
+  // player is told so, just before the two lines of figures.
+  claim if offer.has_pact
+      and would_be_taken(board, :player, offer)
+      and not board.after(:player, offer).clocks.bells[offer.village].has_pact {
+    result.get(result.size - 3)
+      == "{board.land.villages[offer.village].name} would sign no pact, and you'd keep those {pact_price} coins."
+  }
+
   var after = copy board
   deal = after.make_offer(:player, offer) catch reason { return [refusal(board, offer, reason)] }
   lasting = after.without_gifts().households(:player)

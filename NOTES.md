@@ -64,6 +64,8 @@
   and how many fewer households there'd be after the season's end than if he passed, both from the
   valley as it stands. The last season's end spends every gift. Any loss above 0 is listed. The
   greatest comes first, then by village name, then the Abbess before the Squire.
+- A `try` with a pact that would be accepted but sign nothing says so just before "You'd have", as in
+  "Lydd would sign no pact, and you'd keep those 3 coins."
 - A `try` that would be accepted ends with the loss in the top row that `danger` would then have.
 - A pact is signed on a leader's own turn, before the move or as part of an offer. Its 3 coins are
   added to the village's gift, and it adds nothing else to the village's benefit. Before the move, a

@@ -64,7 +64,8 @@ To sign a village as you buy it, end the offer with `pact`, or `p`. The village 
 so its price is the same, but your purse has to cover the 3 coins too. It signs once the villages have
 settled. If it has left your time by then, there's no pact and you keep the 3 coins. This is your one
 pact for the season, so after a `sign`, an offer that would bring a second is refused. `try garth pact`
-counts the pact in its last line. Your rivals may do the same, but don't choose to.
+counts the pact in its last line, or tells you if there'd be none. Your rivals may add a pact to an
+offer too, but don't choose to.
 
 ## What's proved
 
@@ -113,6 +114,7 @@ out. Reading what you type and printing the answers are only tested, as the next
   households for you than after his pass, then it has a row, with at least that loss. So if the table
   is empty, none would. That doesn't prove that you're safe: it leaves out higher offers, one rival
   following the other, and villages that would drift away even if he passed.
+- If an offer with a pact would be accepted but sign nothing, `try` says so.
 - The valley "without gifts" is what the villages would freely settle on if every gift were spent at
   once. It's no forecast: gifts that run out season by season can leave a different map.
 
@@ -147,12 +149,12 @@ arithmetic that the compiler can't prove safe are checked as it runs.
 
 ## Where the proofs stop, and what's only tested
 
-- **What's printed.** Apart from the ending's last words, the proofs stop before anything is turned
-  into text. Drawing the map, the story, the table of survivors and the figures in every table are only
-  tested. One test follows whole games by their printed story, and checks each map, pact, score, purse,
-  list of neighbors and verdict against it.
+- **What's printed.** Apart from the ending's last words, and `try`'s line that there'd be no pact,
+  the proofs stop before anything is turned into text. Drawing the map, the story, the table of
+  survivors and the figures in every table are only tested. One test follows whole games by their
+  printed story, and checks each map, pact, score, purse, list of neighbors and verdict against it.
 - **That `try` tells what `offer` would do.** Tests compare it with really making the offer, with a
-  pact and without.
+  pact and without. That includes that it never says there'd be no pact when there would be one.
 - **That `danger` and `try` count the right season's end,** with half of each gift spent or all of it.
 - **That no row of `danger` is listed twice.** A test compares the rows with really making each
   rival's offers.

@@ -590,6 +590,7 @@ test "a village that has already left again signs no pact, first or second" with
     [.., tried, made, _] = answers(1085, moves) else panic("too few answers")
     expect tried.starts_with("If you paid Lydd {payment}, and 3 coins for a pact:\n")
     expect tried.lines()[3] == "  Lydd tips from Corve time to Ripe time (benefit 5 -> 6)."
+    expect tried.lines()[4] == "Lydd would sign no pact, and you'd keep those 3 coins."
     expect made.starts_with(
       "You paid Lydd {payment}.\n{tried.lines()[1..4].join("\n")}\n\nThe Abbess "
     )

@@ -136,11 +136,16 @@ pub fn preview(board: Board, spending: Spending, offer: Offer) -> List<Text> {
   var after = copy board
   deal = after.make_offer(:player, offer) catch reason { return [refusal(board, offer, reason)] }
   lasting = after.without_gifts().households(:player)
+  name = board.land.villages[offer.village].name
   pact: Text = if offer.has_pact { ", and {pact_price} coins for a pact" } else { "" }
-  ["If you paid {board.land.villages[offer.village].name} {story.payment(offer)}{pact}:"]
-    + story.deal(board.land, deal)
-    + ["You'd have {after.households(:player)} households, or {lasting} without gifts."]
-    + [worst_danger(after, spending)]
+  var lines = ["If you paid {name} {story.payment(offer)}{pact}:"] + story.deal(board.land, deal)
+  if offer.has_pact and not deal.is_signed {
+    lines.push("{name} would sign no pact, and you'd keep those {pact_price} coins.")
+  }
+
+  lines.push("You'd have {after.households(:player)} households, or {lasting} without gifts.")
+  lines.push(worst_danger(after, spending))
+  lines
 }
 
 fn worst_danger(board: Board, spending: Spending) -> Text {

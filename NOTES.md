@@ -2,10 +2,7 @@
 
 ## Open questions about the spec
 
-- **May an offer bring a second pact in a season?** The ticket says that any offer can carry a pact,
-  and gives no new reason to refuse one. After a `sign`, that would break rule 11, so the rule is kept:
-  an offer that would bring a second pact is refused whole, with "You can sign only one pact a season."
-  That's told before too few coins, to keep rule 8. If two pacts were meant, rule 11 has to change.
+None.
 
 ## Rules that must always hold
 

@@ -52,8 +52,8 @@ lose at once, and how many fewer households you'd have after the season's end th
 start from the valley as it stands, and the last season's end spends every gift. The last line of a
 `try` counts in the same way, and so does the table from which the Abbess chooses her pact.
 
-The table is no forecast. It tries no higher offers, nor one rival after the other. A rival may pay
-more or do something else, and each move and each season's end changes it.
+The table is no forecast. A rival may pay more or do something else, and each move and each season's
+end changes it.
 
 Before your move you can sign one pact a season, with a village on your time, and so can your rivals.
 The 3 coins are added to its gift, and the map shows its noon in brackets: `#[12:00]#`. Nobody may
@@ -66,6 +66,13 @@ settled. If it has left your time by then, there's no pact and you keep the 3 co
 pact for the season, so after a `sign`, an offer that would bring a second is refused. `try garth pact`
 counts the pact in its last line, or tells you if there'd be none. Your rivals may add a pact to an
 offer too, but don't choose to.
+
+### Limits
+
+- There's one pact a season, so an offer that would bring a second is refused whole.
+- `danger` tries no higher offers, nor one rival after the other.
+- Your rivals' pacts may leave you no neighbor to bargain with, even for the rest of the game.
+- Any pact may come to nothing, whether it's yours or a rival's.
 
 ## What's proved
 
@@ -113,7 +120,7 @@ out. Reading what you type and printing the answers are only tested, as the next
 - If the Squire made such an offer in the valley as it stands, and the season ended with fewer
   households for you than after his pass, then it has a row, with at least that loss. So if the table
   is empty, none would. That doesn't prove that you're safe: it leaves out higher offers, one rival
-  following the other, and villages that would drift away even if he passed.
+  following the other, a pact that he signs first, and villages that would leave even if he passed.
 - If an offer with a pact would be accepted but sign nothing, `try` says so.
 - The valley "without gifts" is what the villages would freely settle on if every gift were spent at
   once. It's no forecast: gifts that run out season by season can leave a different map.

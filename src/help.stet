@@ -59,8 +59,9 @@ pub fn rules() -> Text {
     with a market right only if coins won't do. The Squire's move ends the season,
     so his rows show the greater of two losses: what you'd lose at once, and how
     many fewer households you'd have after the season's end than if he passed.
-    Both start from the valley as it stands. It's no forecast: a rival may pay
-    more or do something else, and each move and each season's end changes it.
-    A try ends with the greatest loss that the table would then show.
+    Both start from the valley as it stands; the last season's end spends every
+    gift. A try ends with the greatest loss that the table would then show, and the
+    Abbess chooses her pact from a table of her own. It's no forecast: a rival may
+    pay more or do something else, and each move and each season's end changes it.
     """
 }

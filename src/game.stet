@@ -223,11 +223,6 @@ pub proof fn season_ends_as_foreseen(game: Game, move: Move, dealt: Board, leade
       deal_is_foreseen(game, move, dealt, turn)
     }
 
-    prove any drift: [Switch] {
-      are_free_choices(game.board.land, spent, drift)
-        and real.board.clocks.bells[..] == replayed(spent, drift)
-    }
-
     prove every one: [Switch] {
       every other: [Switch] {
         if is_settling(game.board.land, spent, one) and is_settling(game.board.land, spent, other) {

@@ -370,6 +370,18 @@ test "in the last season, danger and try count an end that spends every gift" wi
   })
 }
 
+test "danger and try count the end of the season that's being played" with scenarios {
+  with_game(() => {
+    // Lydd's row would show 10 if the second season's end spent every gift.
+    expect answers(21, "offer garth\ndanger\n")[1].lines().last()
+      == "~ The Squire  Lydd     12 coins           4"
+
+    // This would be 8 if the last season's end spent only half of each.
+    expect answers(38, "offer garth right\n" + "pass\n".repeat(4) + "try hythe\n")[5]
+      .ends_with("\nThen one rival offer could cost you 10.")
+  })
+}
+
 test "the Abbess signs against what the Squire could cost her by the season's end" with scenarios {
   with_game(() => {
     expect answers(113, "offer hythe right\noffer marden right\noffer dunmow\noffer brill\n")[3]

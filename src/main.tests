@@ -200,6 +200,19 @@ test "the Abbess doesn't guard against the player after their last move" with sc
   })
 }
 
+test "in the last season, the Abbess still guards against the Squire" with scenarios {
+  moves = "offer dunmow\noffer lydd\noffer brill\noffer hythe right\noffer dunmow\n"
+  with_game(() => {
+    last = answers(1151, "{moves}offer garth right\n")[5]
+    expect openings(last)[1..4] == [
+      "The Abbess paid Quarley 3 coins to sign a pact.",
+      "The Abbess paid Alder 12 coins.",
+      "The Squire paid Hythe 14 coins.",
+    ]
+    expect last.ends_with(" The Abbess wins.")
+  })
+}
+
 test "an accepted offer tips its partners, and comes out of the purse" with scenarios {
   with_game(() => {
     printed = transcript("offer garth 9\n")

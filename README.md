@@ -73,6 +73,7 @@ offer too, but don't choose to.
 - `danger` tries no higher offers, nor one rival after the other.
 - Your rivals' pacts may leave you no neighbor to bargain with, even for the rest of the game.
 - Any pact may come to nothing, whether it's yours or a rival's.
+- The seats aren't equally strong, and nothing makes up for that.
 
 ## What's proved
 

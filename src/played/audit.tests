@@ -1,7 +1,7 @@
 // Follows a printed game as a careful player could, by noting each payment and switch that's told.
 // Every map, score, list of neighbors and verdict has to agree with those notes. It takes only the
 // valley from the program.
-import ./valley { Valley }
+import ../valley { Valley }
 
 // What the reader knows of a leader.
 data Chief { title: Text, mark: Text, seat: Text, coins: Int = 10, rights: Int = 2 }

@@ -2,6 +2,7 @@
 import server/scenarios { becomes_true, run_command, start_command }
 import ./played/audit
 import ./board { Offer }
+import ./played/typing { signed_on_last_map }
 import ./samples { play_as_computer }
 import ./valley { VillageId }
 
@@ -63,32 +64,6 @@ test "any of the leaders can win, or they can tie" with scenarios {
 
 const season_ends =
   "The season ends. Villages spend half their gifts, and each leader gets 6 coins."
-
-test "the Abbess doesn't guard against the player after their last move" with scenarios {
-  // Only the player could have bought Fenny, and signing it would leave her too few coins for
-  // Brill.
-  moves = "pass\noffer dunmow 10\noffer dunmow 12 right\noffer garth 2 right\npass\npass\n"
-  with_game(() => {
-    last = answers(273, moves)[5]
-    expect openings(last)[..3]
-      == ["You made no offer.", "The Abbess paid Brill 6 coins.", "The Squire made no offer."]
-    expect last.contains("\nOrton time    12:07  + The Abbess         8          24\n")
-    expect last.ends_with(" The Abbess wins.")
-  })
-}
-
-test "in the last season, the Abbess still guards against the Squire" with scenarios {
-  moves = "offer dunmow\noffer lydd\noffer brill\noffer hythe right\noffer dunmow\n"
-  with_game(() => {
-    last = answers(1151, "{moves}offer garth right\n")[5]
-    expect openings(last)[1..4] == [
-      "The Abbess paid Quarley 3 coins to sign a pact.",
-      "The Abbess paid Alder 12 coins.",
-      "The Squire paid Hythe 14 coins.",
-    ]
-    expect last.ends_with(" The Abbess wins.")
-  })
-}
 
 test "an accepted offer tips its partners, and comes out of the purse" with scenarios {
   with_game(() => {
@@ -269,140 +244,6 @@ test "danger and try count the end of the season that's being played" with scena
     // This would be 8 if the last season's end spent only half of each.
     expect answers(38, "offer garth right\n" + "pass\n".repeat(4) + "try hythe\n")[5]
       .ends_with("\nThen one rival offer could cost you 10.")
-  })
-}
-
-test "the Abbess signs against what the Squire could cost her by the season's end" with scenarios {
-  with_game(() => {
-    expect answers(113, "offer hythe right\noffer marden right\noffer dunmow\noffer brill\n")[3]
-      .contains("\nThe Abbess paid Pluck 3 coins to sign a pact.\n")
-  })
-}
-
-test "sign makes one pact a season, or gives the first reason why not" with scenarios {
-  with_game(() => {
-    expect answers(7, "sign garth\nsign orton\nsign corve\n")[..3] == [
-      "Garth doesn't keep your time.",
-      "Orton doesn't keep your time.",
-      "Corve is your seat, and needs no pact.",
-    ]
-    told = answers(
-      7,
-      "offer garth\ns h\nsign hythe\nsign lydd\nsign corve\nsign brill\noffer hythe\npass\nsign dunmow\n",
-    )
-    expect told[1..7] == [
-      "You paid Hythe 3 coins to sign a pact.",
-      "Hythe has already signed.",
-      "You can sign only one pact a season.",
-      "Corve is your seat, and needs no pact.",
-      "Brill doesn't keep your time.",
-      "Hythe already keeps your time.",
-    ]
-    expect told[7].starts_with("You made no offer.\n")
-    expect told[8] == "You paid Dunmow 3 coins to sign a pact."
-  })
-}
-
-test "a pact takes its village out of the danger table, and shows on the map" with scenarios {
-  with_game(() => {
-    told = answers(7, "offer garth\nsign lydd\ndanger\nmap\n")
-    expect told[2].lines() == [
-      "Rival         Village  Payment                      You'd lose",
-      "~ The Squire  Hythe    10 coins and a market right          13",
-      "+ The Abbess  Garth    3 coins                               1",
-    ]
-    expect told[3].lines()
-      .has("++12:06++       ++12:06++       #[12:00]#       ~~11:54~~         11:52")
-    expect told[3].lines().has("# You                 16             15      7       2")
-  })
-}
-
-test "the computer leaders sign before they move, and their pacts bar the player" with scenarios {
-  with_game(() => {
-    told = answers(
-      59,
-      "offer garth\nsign lydd\noffer fenny right\noffer jevon\ntry marden\noffer marden 99 right\nsign marden\n",
-    )
-    expect told[2].split_text("\n\n").list()[1..5].map(paragraph => paragraph.cut('\n').0) == [
-      "The Abbess paid Jevon 3 coins to sign a pact.",
-      "The Abbess paid Fenny a market right.",
-      "The Squire paid Marden 3 coins to sign a pact.",
-      "The Squire paid Hythe a market right.",
-    ]
-    expect told[2].contains("\n+[12:06]+       ++12:06++       #[12:00]#       ~[11:55]~   ")
-    expect told[3..7] == [
-      "Jevon has signed a pact with the Abbess.",
-      "Marden has signed a pact with the Squire.",
-      "Marden has signed a pact with the Squire.",
-      "Marden doesn't keep your time.",
-    ]
-  })
-}
-
-// The villages that the last map shows under a pact, each with its leader's mark.
-fn signed_on_last_map(printed: Str) -> List<Text> {
-  drawn = printed.split_text("\n\n").list().last_where(paragraph => paragraph.contains("CORVE"))
-    else panic("there's no map")
-  lines = drawn.lines()
-  noons = [lines[1], lines[5], lines[9], lines[13]].join(" ")
-  var signed = List<Text>()
-  for village, noon in noons.words().list() {
-    if noon.contains("[") { signed.push("{noon[..1]}{survey.plot(village).name}") }
-  }
-
-  signed
-}
-
-test "a pact ends when its village tips or drifts, even if it comes straight back" with scenarios {
-  (seed, moves, switches, signed) = each(
-    (
-      94,
-      "offer brill\nsign brill\noffer dunmow\n",
-      "Brill tips from Corve time to Orton time (benefit 2 -> 4).",
-      "+Kersey",
-    ),
-    (
-      36,
-      "offer hythe\nsign garth\noffer kersey right\n",
-      "Garth turns from Corve time to its own noon (benefit -2 -> 0).",
-      "+Fenny",
-    ),
-    (
-      1019,
-      "offer brill\nsign garth\noffer fenny right\noffer lydd right\noffer dunmow\n",
-      "Garth tips from Orton time to Corve time (benefit 2 -> 3).",
-      "+Fenny +Kersey",
-    ),
-    (
-      59,
-      "offer garth\nsign lydd\noffer fenny right\nsign brill\noffer fenny right\n",
-      "Jevon tips from its own noon to Orton time (benefit 0 -> 2).",
-      "#Brill ~Hythe ~Marden",
-    ),
-  )
-  with_game(() => {
-    last = answers(seed, moves)[moves.count("\n") - 1]
-    expect last.contains("\n  {switches}\n")
-    expect signed_on_last_map(last).join(" ") == signed
-    _ = audit_game(seed, moves)
-  })
-}
-
-test "all three leaders can sign in the same season" with scenarios {
-  with_game(() => {
-    told = answers(28, "offer brill\nsign hythe\noffer alder right\n")
-    expect signed_on_last_map(told[2]) == ["#Hythe", "~Ickle", "+Kersey"]
-  })
-}
-
-test "pacts can win the game, and the final map marks them" with scenarios {
-  moves = "offer brill right\nsign brill\noffer marden right\nsign marden\noffer dunmow\n"
-    + "sign hythe\noffer quarley\nsign quarley\noffer garth\noffer pluck\n"
-  with_game(() => {
-    printed = audit_game(54, moves)
-    expect signed_on_last_map(printed) == ["#Hythe", "#Marden", "#Quarley"]
-    expect printed.contains("\nCorve time  12:00  # You                6          20\n")
-    expect printed.ends_with(" You win!\n")
   })
 }
 

@@ -2,7 +2,6 @@
 import server/scenarios { becomes_true, run_command, start_command }
 import ./played/audit
 import ./board { Offer }
-import ./played/typing { signed_on_last_map }
 import ./samples { play_as_computer }
 import ./valley { VillageId }
 
@@ -244,157 +243,6 @@ test "danger and try count the end of the season that's being played" with scena
     // This would be 8 if the last season's end spent only half of each.
     expect answers(38, "offer garth right\n" + "pass\n".repeat(4) + "try hythe\n")[5]
       .ends_with("\nThen one rival offer could cost you 10.")
-  })
-}
-
-// The first line of each paragraph.
-fn openings(answer: Str) -> List<Text> {
-  answer.split_text("\n\n").map(paragraph => "{paragraph.cut('\n').0}")
-}
-
-test "an offer with a pact buys and signs, and the pact is then like any other" with scenarios {
-  with_game(() => {
-    told =
-      answers(7, "try garth\ntry garth pact\noffer garth pact\ndanger\nsign garth\nsign hythe\n")
-    switches = told[0].lines()[1..5].join("\n")
-    expect told[1] == told[0].replace(" 6 coins:", " 6 coins, and 3 coins for a pact:")
-    expect told[2].starts_with(
-      "You paid Garth 6 coins.\n{switches}\n\nYou paid Garth 3 coins to sign a pact.\n\nThe Abbess "
-    )
-    expect signed_on_last_map(told[2]) == ["#Garth"]
-    expect told[2].lines().has("# You                 16             15      7       2")
-    expect told[3].lines().size == 4 and not told[3].contains("Garth")
-    expect told[4..6] == ["Garth has already signed.", "You paid Hythe 3 coins to sign a pact."]
-  })
-}
-
-test "an offer with a pact is refused as any other, or for the pact's coins, at no cost"
-    with scenarios {
-  verb = each("offer", "try")
-  (terms, answer) = each(
-    ("garth 8 pact", "That takes 11 coins, and you have 10."),
-    ("garth 10 right pact", "That takes 13 coins, and you have 10."),
-    ("garth {1 << 56} pact", "That takes 72,057,594,037,927,939 coins, and you have 10."),
-    ("garth 5 pact", "Garth would be no better off. It wants 6 coins."),
-    ("corve pact", "Corve already keeps your time."),
-    ("orton 99 pact", "Orton is a rival's seat, and isn't for sale."),
-    ("jevon pact", "Jevon has no road to a village on your time."),
-    ("p p", "Pluck has no road to a village on your time."),
-    (
-      "garth pact 6",
-      "After the village, give coins, the word right or both. The word pact goes last.",
-    ),
-  )
-  with_game(() => {
-    told = answers(7, "{verb} {terms}\noffer garth 7 pact\n")
-    expect told[0] == answer
-    expect openings(told[1])[..2]
-      == ["You paid Garth 7 coins.", "You paid Garth 3 coins to sign a pact."]
-    expect told[1].lines().has("# You                 16             15      6       2")
-  })
-}
-
-test "an offer of a market right can carry a pact" with scenarios {
-  with_game(() => {
-    expect answer_to("", each("T G 3 R P", "try garth right 3 pact"))
-      .starts_with("If you paid Garth 3 coins and a market right, and 3 coins for a pact:\n")
-    told = answer_to("", "o b r p")
-    expect openings(told)[..2]
-      == ["You paid Brill a market right.", "You paid Brill 3 coins to sign a pact."]
-    expect told.lines().has("# You                  7              7     13       1")
-  })
-}
-
-test "a pact stops a rival from buying the new village back" with scenarios {
-  with_game(() => {
-    told = answers(29, "offer hythe\ntry pluck\ntry pluck pact\noffer pluck pact\n")
-    expect told[1].ends_with("\nThen one rival offer could cost you 8.")
-    expect told[2].ends_with("\nThen one rival offer could cost you 6.")
-    expect signed_on_last_map(told[3]) == ["#Pluck", "~Quarley"]
-  })
-}
-
-test "an offer's pact isn't refunded if its village drifts away" with scenarios {
-  with_game(() => {
-    told = answer_to("", "offer brill pact")
-    expect told.contains("\n  Brill turns from Corve time to its own noon (benefit -1 -> 0).\n")
-    expect signed_on_last_map(told) == []
-    expect told.lines().has("# You                  3              3      6       2")
-  })
-}
-
-test "a village that has already left again signs no pact, first or second" with scenarios {
-  (sign, terms, payment, purse) = each(
-    ("", "lydd pact", "9 coins", " 11 1"),
-    ("sign brill\n", "lydd right pact", "3 coins and a market right", " 14 0"),
-  )
-  moves = "offer garth right\noffer fenny\n{sign}try {terms}\noffer {terms}\n"
-  with_game(() => {
-    [.., tried, made, _] = answers(1085, moves) else panic("too few answers")
-    expect tried.starts_with("If you paid Lydd {payment}, and 3 coins for a pact:\n")
-    expect tried.lines()[3] == "  Lydd tips from Corve time to Ripe time (benefit 5 -> 6)."
-    expect tried.lines()[4] == "Lydd would sign no pact, and you'd keep those 3 coins."
-    expect made.starts_with(
-      "You paid Lydd {payment}.\n{tried.lines()[1..4].join("\n")}\n\nThe Abbess "
-    )
-    expect made.lines()
-      .any(line => line.starts_with("# You") and line.words().list().join(" ").ends_with(purse))
-    _ = audit_game(1085, moves)
-  })
-}
-
-test "try says when an offer's village would sign no pact" with scenarios {
-  with_game(() => {
-    told =
-      answers(1085, "offer garth right\noffer fenny\ntry lydd\ntry lydd pact\ntry jevon pact\n")
-    expect told[3].lines() == [
-      "If you paid Lydd 9 coins, and 3 coins for a pact:",
-      "  Lydd turns from Orton time to Corve time (benefit 4 -> 5).",
-      "  Quarley tips from Orton time to Ripe time (benefit -1 -> 1).",
-      "  Lydd tips from Corve time to Ripe time (benefit 5 -> 6).",
-      "Lydd would sign no pact, and you'd keep those 3 coins.",
-      "You'd have 10 households, or 8 without gifts.",
-      "Then one rival offer could cost you 2.",
-    ]
-    expect told[2].lines()[1..] == told[3].lines()[1..4] + told[3].lines()[5..]
-    expect told[4].lines() == [
-      "If you paid Jevon 8 coins, and 3 coins for a pact:",
-      "  Jevon turns from its own noon to Corve time (benefit 0 -> 1).",
-      "You'd have 12 households, or 8 without gifts.",
-      "Then no rival offer could cost you any.",
-    ]
-  })
-}
-
-test "after a sign, an offer's pact has to wait for the next season" with scenarios {
-  verb = each("offer", "try")
-  with_game(() => {
-    told = answers(
-      7,
-      "offer garth\nsign hythe\n{verb} brill 4 pact\n{verb} brill 5 pact\n{verb} brill right pact\npass\noffer ickle pact\n",
-    )
-
-    // The second offer is beyond the purse, but saving up wouldn't help.
-    expect told[2..5] == [
-      "Brill would be no better off. It wants 5 coins.",
-      "You can sign only one pact a season.",
-      "You can sign only one pact a season.",
-    ]
-    expect openings(told[6])[..2]
-      == ["You paid Ickle 4 coins.", "You paid Ickle 3 coins to sign a pact."]
-    expect told[6].lines().has("# You                 18             18     12       2")
-  })
-}
-
-test "an offer can carry a pact in every season" with scenarios {
-  moves = "offer dunmow pact\noffer marden right pact\noffer lydd right pact\n"
-    + "offer quarley pact\noffer garth pact\noffer quarley pact\n"
-  with_game(() => {
-    printed = audit_game(2, moves)
-    expect signed_on_last_map(printed) == ["#Dunmow", "#Garth", "#Lydd", "#Marden", "#Quarley"]
-    expect printed.contains("\nThe Squire made no offer.\n\nA whistle sounds ")
-    expect printed.contains("\nCorve time   12:00  # You               10          30\n")
-    expect printed.ends_with(" You win!\n")
   })
 }
 

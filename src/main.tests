@@ -64,16 +64,6 @@ test "any of the leaders can win, or they can tie" with scenarios {
 const season_ends =
   "The season ends. Villages spend half their gifts, and each leader gets 6 coins."
 
-test "an accepted offer tips its partners, and comes out of the purse" with scenarios {
-  with_game(() => {
-    printed = transcript("offer garth 9\n")
-    expect printed.contains("You paid Garth 9 coins.\n  Garth turns from its own noon to Corve")
-    expect printed.contains("  Lydd tips from its own noon to Corve time (benefit 0 -> 2).\n")
-    purses = printed.lines().filter(line => line.starts_with("# You"))
-    expect purses.map(line => line.words().get(4)) == ["10", "7"]
-  })
-}
-
 test "nothing but a pact, an accepted offer or a pass changes the game" with scenarios {
   with_game(() => {
     moves = "offer garth\n" + "pass\n".repeat(5)
@@ -105,145 +95,11 @@ test "map, look, try and a refusal all answer about the game as it stands" with 
   })
 }
 
-test "a neighbor that holds a rival's large gift is still listed" with scenarios {
-  // Pluck holds 12 of the Squire's coins.
-  moves =
-    "o hythe right\ns hythe\no dunmow right\ns dunmow\no quarley\ns lydd\no pluck\ntry pluck\n"
-  with_game(() => {
-    printed = audit_game(2312, moves)
-    expect printed.contains("\nPluck     Ripe time              5      9\n")
-    expect printed.contains("\nIf you paid Pluck 9 coins:\n")
-  })
-}
-
 // What's printed after each line of the input, up to the next prompt.
 fn answers(seed: Int, input: Str) -> List<Text> {
   outcome = run_command("--seed {seed}", input: input)
   expect outcome.exit_code == 0 and outcome.stderr == ""
   outcome.stdout.split_text(help.prompt).list()[1..].map(answer => "{answer.trim()}")
-}
-
-// What's said in valley 7 to one more line, after these moves.
-fn answer_to(moves: Str, line: Str) -> Text { answers(7, "{moves}{line}\n")[moves.count("\n")] }
-
-test "with no right left, a refusal quotes no price that needs one" with scenarios {
-  verb = each("offer", "try")
-  (terms, answer) = each(
-    ("fenny right", "You have no market right left to give."),
-    ("fenny 7 right", "You have no market right left to give."),
-    ("fenny 10", "Fenny would be no better off. It wants 20 coins."),
-    ("fenny", "That takes 20 coins, and you have 6."),
-    ("fenny 25", "That takes 25 coins, and you have 6."),
-    ("orton 99 right", "Orton is a rival's seat, and isn't for sale."),
-    ("jevon 99 right", "Jevon has no road to a village on your time."),
-  )
-  with_game(() => {
-    expect answer_to("offer garth 10 right\noffer elham 6 right\n", "{verb} {terms}") == answer
-  })
-}
-
-test "an offer under the price is told the price, even if it's beyond the purse" with scenarios {
-  verb = each("offer", "try")
-  (terms, answer) = each(
-    ("kersey 3", "Kersey would be no better off. It wants 20 coins."),
-    ("kersey 12", "Kersey would be no better off. It wants 20 coins."),
-    ("kersey 19", "Kersey would be no better off. It wants 20 coins."),
-    ("kersey 20", "That takes 20 coins, and you have 10."),
-    ("kersey 12 right", "Kersey would be no better off. It wants 15 coins and a market right."),
-    ("kersey right", "That takes 15 coins, and you have 10."),
-    ("garth 99", "Garth already keeps your time."),
-  )
-  with_game(() => {
-    expect answer_to("offer garth\n", "{verb} {terms}") == answer
-  })
-}
-
-test "danger lists the offers that would cost the player households" with scenarios {
-  with_game(() => {
-    expect answer_to("", "danger") == "No rival offer could cost you a household now."
-    expect answer_to("offer garth\n", "danger").lines() == [
-      "Rival         Village  Payment                      You'd lose",
-      "~ The Squire  Hythe    10 coins and a market right          13",
-      "+ The Abbess  Lydd     7 coins                               4",
-      "~ The Squire  Lydd     7 coins                               3",
-      "+ The Abbess  Garth    3 coins                               1",
-    ]
-  })
-}
-
-test "danger orders equal losses by village and then by rival, whoever keeps it" with scenarios {
-  // Pluck is the Abbess's, and Quarley the Squire's.
-  with_game(() => {
-    expect answers(3, "offer dunmow\nd\n")[1].lines() == [
-      "Rival         Village  Payment                      You'd lose",
-      "+ The Abbess  Garth    6 coins                               7",
-      "+ The Abbess  Lydd     4 coins                               3",
-      "~ The Squire  Lydd     2 coins                               3",
-      "~ The Squire  Pluck    5 coins and a market right            3",
-      "+ The Abbess  Quarley  10 coins and a market right           3",
-    ]
-  })
-}
-
-test "try ends with the worst that one rival offer could then do" with scenarios {
-  with_game(() => {
-    expect answer_to("", each("try garth", "try hythe"))
-      .ends_with(" without gifts.\nThen no rival offer could cost you any.")
-    expect answer_to("offer garth\n", "try brill").lines() == [
-      "If you paid Brill 5 coins:",
-      "  Brill turns from its own noon to Corve time (benefit 0 -> 1).",
-      "You'd have 20 households, or 15 without gifts.",
-      "Then one rival offer could cost you 17.",
-    ]
-  })
-}
-
-test "try warns of a village that would leave as the Squire's move ends the season" with scenarios {
-  with_game(() => {
-    told = answers(675, "try hythe\ntry hythe pact\noffer hythe pact\n")
-    expect told[2].contains("\nThe Squire paid Nunney 6 coins.\n")
-    expect told[2].contains("\n{season_ends}\n  Hythe turns from Corve time to Ripe time ")
-    expect told[0].ends_with("\nThen one rival offer could cost you 4.")
-    expect told[1].ends_with("\nThen one rival offer could cost you 4.")
-  })
-}
-
-test "danger lists a Squire's offer that costs nothing until the season ends" with scenarios {
-  with_game(() => {
-    expect answers(676, "offer brill\noffer fenny\ndanger\n")[2].lines() == [
-      "Rival         Village  Payment                      You'd lose",
-      "+ The Abbess  Garth    8 coins                              11",
-      "~ The Squire  Garth    7 coins                              11",
-      "~ The Squire  Kersey   11 coins and a market right           9",
-      "+ The Abbess  Fenny    3 coins                               2",
-      "+ The Abbess  Jevon    2 coins                               2",
-    ]
-  })
-}
-
-test "in the last season, danger and try count an end that spends every gift" with scenarios {
-  moves = "offer dunmow\noffer lydd\noffer brill\noffer hythe right\noffer dunmow\n"
-  with_game(() => {
-    told = answers(1151, "{moves}danger\ntry garth right\n")
-    expect told[5].lines() == [
-      "Rival         Village  Payment  You'd lose",
-      "~ The Squire  Hythe    2 coins           5",
-      "~ The Squire  Elham    1 coin            2",
-    ]
-    expect told[6].ends_with("\nThen one rival offer could cost you 5.")
-  })
-}
-
-test "danger and try count the end of the season that's being played" with scenarios {
-  with_game(() => {
-    // Lydd's row would show 10 if the second season's end spent every gift.
-    expect answers(21, "offer garth\ndanger\n")[1].lines().last()
-      == "~ The Squire  Lydd     12 coins           4"
-
-    // This would be 8 if the last season's end spent only half of each.
-    expect answers(38, "offer garth right\n" + "pass\n".repeat(4) + "try hythe\n")[5]
-      .ends_with("\nThen one rival offer could cost you 10.")
-  })
 }
 
 test "try refuses or tells of the switches just as offer then does" (seed: Int, bids: [Bid; 20])

@@ -2,7 +2,7 @@
 // tried through the real main too, in played/, which has a file for each subject.
 import server/scenarios { becomes_true, run_command, start_command }
 import ./board { Offer }
-import ./played/typing { transcript }
+import ./played/typing { answer_to, answers, transcript }
 import ./samples { play_as_computer }
 
 // Runs the scene on a simulated machine that has the real main.
@@ -11,14 +11,9 @@ pub fn with_main(scene: fn()) { scenarios.run(main, autostart: false, scene) }
 test "a seed is optional, and has to be a number" with scenarios {
   with_main(() => {
     expect run_command("").stdout.starts_with("WHOSE NOON IS IT (valley ")
-    expect run_command("--seed soon").exit_code == 2
+    refused = run_command("--seed soon")
+    expect refused.exit_code == 2 and refused.stdout == "" and refused.stderr.contains("integer")
   })
-}
-
-test "the prompt names every command" with scenarios {
-  expect transcript(7, "")
-    .lines()
-    .has("Your move: offer, try, sign or look VILLAGE; danger, pass, map, help or quit.")
 }
 
 test "each answer is shown before the next line is read" with scenarios {
@@ -36,6 +31,27 @@ test "the player can quit, or just stop typing" with scenarios {
   printed = transcript(7, each("", "quit\npass\n"))
   expect printed.ends_with("{help.prompt}\nYou leave the valley to its bells.\n")
   expect not printed.contains("season 2")
+}
+
+test "a mistyped line is told what's wrong with it, and costs no move" with scenarios {
+  no_command = "\ndance\nq\ndang\npass garth\n"
+  no_village = "offer\noffer zeal\nlook a b\nsign hythe 3\n"
+  bad_terms = "offer garth -1\noffer garth 1 2\n"
+  told = answers(7, no_command + no_village + bad_terms + "pass\n")
+  for answer in told[..5] {
+    expect answer == "That isn't a command. Type help to see them."
+  }
+
+  for answer in told[5..9] {
+    expect answer == "Name one village from the map. Its first letter will do."
+  }
+
+  for answer in told[9..11] {
+    expect answer
+      == "After the village, give coins, the word right or both. The word pact goes last."
+  }
+
+  expect told[11..] == [answer_to(7, "", "pass"), "You leave the valley to its bells."]
 }
 
 test "nothing but a pact, an accepted offer or a pass changes the game" with scenarios {

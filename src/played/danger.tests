@@ -36,6 +36,32 @@ test "try ends with the worst that one rival offer could then do" with scenarios
   ]
 }
 
+test "danger and try give a loss in full, however large" with scenarios {
+  told = answers(178, "offer garth\noffer kersey right\ndanger\ntry quarley\ntry fenny\nquit\n")
+  expect told[2].lines() == [
+    "Rival         Village  Payment                      You'd lose",
+    "+ The Abbess  Garth    12 coins and a market right          22",
+    "~ The Squire  Garth    12 coins and a market right          22",
+    "+ The Abbess  Kersey   9 coins                              12",
+    "~ The Squire  Lydd     2 coins                              12",
+    "+ The Abbess  Pluck    6 coins                              12",
+    "~ The Squire  Pluck    5 coins and a market right           12",
+    "+ The Abbess  Brill    7 coins                               5",
+  ]
+  expect told[3].lines() == [
+    "If you paid Quarley 6 coins:",
+    "  Quarley turns from Ripe time to Corve time (benefit 1 -> 2).",
+    "You'd have 28 households, or 25 without gifts.",
+    "Then one rival offer could cost you 25.",
+  ]
+  expect told[4].lines() == [
+    "If you paid Fenny 3 coins:",
+    "  Fenny turns from Orton time to Corve time (benefit 6 -> 7).",
+    "You'd have 27 households, or 27 without gifts.",
+    "Then one rival offer could cost you 12.",
+  ]
+}
+
 // The Squire's rows count the season's end.
 
 test "try warns of a village that would leave as the Squire's move ends the season" with scenarios {

@@ -92,6 +92,19 @@ test "after a sign, an offer's pact has to wait for the next season" with scenar
   expect told[6].lines().has("# You                 18             18     12       2")
 }
 
+test "an offer that's refused for a second pact can still be made without one" with scenarios {
+  refused = "try brill pact\noffer brill 4 pact\noffer brill pact\noffer brill right pact\n"
+  told = answers(7, "offer garth\nsign hythe\n{refused}offer brill\nquit\n")
+  expect told[2..6] == [
+    "You can sign only one pact a season.",
+    "Brill would be no better off. It wants 5 coins.",
+    "You can sign only one pact a season.",
+    "You can sign only one pact a season.",
+  ]
+  expect openings(told[6])[..2] == ["You paid Brill 5 coins.", "The Abbess paid Alder 2 coins."]
+  expect told[6].lines().has("# You                 15             15      8       2")
+}
+
 // A village that has left again by the time that the others have settled.
 
 test "a village that has already left again signs no pact, first or second" with scenarios {

@@ -105,6 +105,21 @@ test "the computer leaders sign before they move, and their pacts bar the player
   ]
 }
 
+test "the rivals' pacts can leave the player no neighbor, and the game goes on" with scenarios {
+  refused = "offer brill\noffer dunmow\ntry garth\noffer hythe right\n"
+  told = answers(157, "pass\npass\npass\n{refused}danger\npass\nquit\n")
+  expect told[2].ends_with("\n\nYou have no neighbor left to bargain with.")
+  expect told[3..8] == [
+    "Brill has signed a pact with the Abbess.",
+    "Dunmow has signed a pact with the Squire.",
+    "Garth has signed a pact with the Abbess.",
+    "Hythe has signed a pact with the Squire.",
+    "No rival offer could cost you a household now.",
+  ]
+  expect told[8].lines().has("# You                  3              3     34       2")
+  expect told[8].ends_with("\n\nYou have no neighbor left to bargain with.")
+}
+
 test "the Abbess signs against what the Squire could cost her by the season's end" with scenarios {
   expect answers(113, "offer hythe right\noffer marden right\noffer dunmow\noffer brill\n")[3]
     .contains("\nThe Abbess paid Pluck 3 coins to sign a pact.\n")

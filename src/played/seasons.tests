@@ -43,3 +43,20 @@ test "any of the leaders can win, or they can tie" with scenarios {
   )
   expect audited_game(seed, offers).ends_with("The timetable is printed in {verdict}\n")
 }
+
+test "the player can tie with a rival, and the timetable is printed in both times" with scenarios {
+  moves = "offer dunmow right\noffer marden right\noffer lydd\noffer pluck\noffer brill\n"
+    + "offer kersey\n"
+  expect audited_game(89, moves).lines().last_items(10) == [
+    "Of the valley's 18 noons, 6 survived:",
+    "Standard    Noon   Leader        Villages  Households",
+    "Corve time  12:00  # You                7          14",
+    "Ripe time   11:54  ~ The Squire         6          14",
+    "Alder time  12:09                       1           5",
+    "Orton time  12:06  + The Abbess         2           5",
+    "Brill time  12:05                       1           1",
+    "Fenny time  12:07                       1           1",
+    "",
+    "The timetable is printed in Corve time and Ripe time. It's a tie.",
+  ]
+}

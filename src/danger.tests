@@ -1,4 +1,4 @@
-import ./samples { Bid, board_after, play_as_computer, valley_with }
+import ./samples { WildOffer, board_after, play_as_computer, valley_with }
 import ./survey
 import ./valley { Trade }
 
@@ -50,10 +50,10 @@ fn bid_up(edit board: Board, rival: Leader, village: VillageId) -> Offer? {
 
 test "the threats are what the rivals' real offers would cost" (
   seed: Int,
-  bids: List<Bid>,
+  offers: List<WildOffer>,
   spending: Spending,
 ) {
-  board = board_after(seed, bids)
+  board = board_after(seed, offers)
   var passed = copy board
   _ = passed.spend_gifts(spending)
   for leader in Leader.all {

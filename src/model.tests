@@ -79,31 +79,34 @@ fn model_pact_refusal(
   ].first_where(reason => reason.0)?.1
 }
 
-// Bids around the price, so that many offers are taken and many are only just refused.
-// Before each, the leader asks a few villages for a pact.
-data Bid {
+// A try at a turn. The leader asks a few villages to sign, and then makes an offer that's close to
+// a neighbor's price, so that many offers are taken and many are only just refused.
+data CloseTurn {
+  signs_before: [VillageId; 3],
   neighbor: u8,
   over_price: Int where -1 <= it <= 4,
   has_right: Bool,
   has_pact: Bool,
-  pacts: [VillageId; 3],
 }
 
-fn Game.move_for(self, bid: Bid) -> Move {
+fn Game.move_for(self, close: CloseTurn) -> Move {
   neighbors = @board.neighbors(@leader())
   if neighbors.is_empty() { return :pass }
-  village = neighbors[Int(bid.neighbor) % neighbors.size]
-  coins = max(@board.price(@leader(), village, bid.has_right) + bid.over_price, 0)
-  :offer(Offer { village, coins, has_right: bid.has_right, has_pact: bid.has_pact })
+  village = neighbors[Int(close.neighbor) % neighbors.size]
+  coins = max(@board.price(@leader(), village, close.has_right) + close.over_price, 0)
+  :offer(Offer { village, coins, has_right: close.has_right, has_pact: close.has_pact })
 }
 
-test "the turns tell the whole story of a game, and no seat is lost" (seed: Int, bids: [Bid; 30]) {
+test "the turns tell the whole story of a game, and no seat is lost" (
+  seed: Int,
+  tries: [CloseTurn; 30],
+) {
   land = survey.new_valley(seed)
   var game = Game.new(land), bells = copy game.board.clocks.bells[..], next = 0
   var pacts_signed = Map<(Int, Leader), Int>()
   while not game.is_over() {
     season = game.seasons_past()
-    for village in bids.get(next)?.pacts else [0, 0, 0] {
+    for village in tries.get(next)?.signs_before else [0, 0, 0] {
       edit signed = pacts_signed.get_or_insert((season, game.leader()), 0)
       expected = model_pact_refusal(bells, game.leader().seat, village, signed)
       game.sign(village) catch reason {
@@ -117,7 +120,7 @@ test "the turns tell the whole story of a game, and no seat is lost" (seed: Int,
       expect model_next_switch(land, bells) is none
     }
 
-    move = if bids.get(next) is some(bid) { game.move_for(bid) } else { Move.pass }
+    move = if tries.get(next) is some(close) { game.move_for(close) } else { Move.pass }
     next += 1
     turn = game.play(move) catch _ { continue }
     if move is :offer(offer) {

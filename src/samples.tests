@@ -19,22 +19,25 @@ pub fn valley_with(roads: [(VillageId, VillageId, Trade)]) -> Valley {
   }
 }
 
-// An offer by any leader, in any order. Many are refused. The leader may then sign the village.
-pub data Bid {
+// An offer by any leader, out of turn, for boards that games seldom reach. Many are refused. If
+// it's taken, the leader may sign its village afterward.
+pub data WildOffer {
   leader: Leader,
   village: VillageId,
   coins: Int where 0 <= it <= 40,
   has_right: Bool,
-  signs: Bool,
+  signs_after: Bool,
 }
 
-// With an income before each bid, purses and gifts grow as large as in any game.
-pub fn board_after(seed: Int, bids: [Bid]) -> Board {
+// With an income before each offer, purses and gifts grow as large as in any game.
+pub fn board_after(seed: Int, offers: [WildOffer]) -> Board {
   var board = Board.new(survey.new_valley(seed))
-  for Bid { leader, village, coins, has_right, signs } in bids {
+  for WildOffer { leader, village, coins, has_right, signs_after } in offers {
     board.begin_season()
     _ = board.make_offer(leader, Offer { village, coins, has_right }) catch _ { continue }
-    if signs and board.pact_obstacle(leader, village) is none and board.purse(leader).coins >= 3 {
+    if signs_after
+        and board.pact_obstacle(leader, village) is none
+        and board.purse(leader).coins >= 3 {
       board.sign(leader, village)
     }
   }

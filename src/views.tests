@@ -1,5 +1,5 @@
 import ./game { Game }
-import ./samples { Bid, board_after, play_as_computer, valley_with }
+import ./samples { WildOffer, board_after, play_as_computer, valley_with }
 import ./survey
 
 // Village 3 costs 4 coins, and tips village 4, which then helps to hold it.
@@ -150,8 +150,11 @@ fn is_taken_after_saving(board: Board, offer: Offer) -> Bool {
   true
 }
 
-test "every figure that a refusal quotes is worth saving up for" (seed: Int, bids: List<Bid>) {
-  board = board_after(seed, bids)
+test "every figure that a refusal quotes is worth saving up for" (
+  seed: Int,
+  offers: List<WildOffer>,
+) {
+  board = board_after(seed, offers)
   purse = board.purse(:player).coins
   for village in 0..village_count {
     for has_right in [false, true] {
@@ -168,8 +171,11 @@ test "every figure that a refusal quotes is worth saving up for" (seed: Int, bid
   }
 }
 
-test "the table lists just the villages that take their price" (seed: Int, bids: List<Bid>) {
-  board = board_after(seed, bids)
+test "the table lists just the villages that take their price" (
+  seed: Int,
+  offers: List<WildOffer>,
+) {
+  board = board_after(seed, offers)
   var for_sale = List<Text>()
   for village in 0..village_count {
     offer = Offer { village, coins: board.price(:player, village, false) }

@@ -6,25 +6,34 @@ import ./typing { answers, audited_game }
 
 type Coins = Int where 0 <= it <= 20
 
-// A pact and an offer as they're typed. Many are refused, and the player then goes on to the next.
-data Bid { pact: VillageId?, village: VillageId, coins: Coins?, has_right: Bool, has_pact: Bool }
+// A try at a turn, as the player types it: perhaps a sign, and then an offer to any village. Many
+// are refused, and the player then goes on to the next.
+data TypedTurn {
+  signs_before: VillageId?,
+  village: VillageId,
+  coins: Coins?,
+  has_right: Bool,
+  has_pact: Bool,
+}
 
-fn Bid.line(self) -> Text {
+fn TypedTurn.text(self) -> Text {
   coins = @coins.map(count => " {count}") else ""
-  pact = @pact.map(village => "sign {survey.plot(village).name}\n") else ""
+  sign = @signs_before.map(village => "sign {survey.plot(village).name}\n") else ""
   words = (if @has_right { " right" } else { "" }) + if @has_pact { " pact" } else { "" }
-  "{pact}offer {survey.plot(@village).name}{coins}{words}\n"
+  "{sign}offer {survey.plot(@village).name}{coins}{words}\n"
 }
 
-test "every map, score and verdict is what the story told" (seed: Int, bids: [Bid; 40])
+test "every map, score and verdict is what the story told" (seed: Int, tries: [TypedTurn; 40])
     with scenarios {
-  _ = audited_game(seed, bids.map(bid => bid.line()).join(""))
+  _ = audited_game(seed, tries.map(turn => turn.text()).join(""))
 }
 
-test "try refuses or tells of the switches just as offer then does" (seed: Int, bids: [Bid; 20])
-    with scenarios {
+test "try refuses or tells of the switches just as offer then does" (
+  seed: Int,
+  tries: [TypedTurn; 20],
+) with scenarios {
   var lines = List<Text>()
-  for line in bids.map(bid => bid.line()).join("").lines() {
+  for line in tries.map(turn => turn.text()).join("").lines() {
     if line.strip_prefix("offer ") is some(terms) { lines.push("try {terms}") }
     lines.push(line)
   }

@@ -1,4 +1,4 @@
-import ./samples { WildOffer, board_after, play_as_computer, valley_with }
+import ./samples { WildOffer, board_after, pass_until, play_as_computer, valley_with }
 import ./survey
 import ./valley { Trade }
 
@@ -84,7 +84,7 @@ test "a Squire's row has the greater of its loss at once and at the season's rea
   while not game.is_over() {
     // The valley stays as it stands until the Squire's turn.
     var waited = copy game
-    while waited.leader() != :squire { _ = waited.play(:pass) }
+    pass_until(edit waited, now => now.leader() == :squire)
     leader = game.leader()
     rows = threats(game.board, leader, game.spending()).filter(threat => threat.rival == :squire)
     for village in 0..village_count {

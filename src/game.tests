@@ -1,9 +1,9 @@
 import ./board { Purse }
 import ./clocks { Bell }
-import ./samples { valley_with }
+import ./samples { pass_until, valley_with }
 
-fn Game.pass_until(edit self, seasons_past: Int) {
-  while @seasons_past() < seasons_past { _ = @play(:pass) }
+fn Game.pass_to_end_of(edit self, season: Int) {
+  pass_until(edit self, now => now.seasons_past() == season)
 }
 
 test "each leader moves once a season, in the same order" {
@@ -17,9 +17,9 @@ test "each leader moves once a season, in the same order" {
 test "a village that was only bought drifts back as it spends its gift" {
   var game = Game.new(valley_with([(2, 3, 3)]))
   _ = game.play(:offer(Offer { village: 3, coins: 7 }))
-  game.pass_until(1)
+  game.pass_to_end_of(1)
   expect game.board.clocks.bells[3] == Bell { standard: 2, gift: 3 }  // A tie, so it stays.
-  game.pass_until(2)
+  game.pass_to_end_of(2)
   expect game.board.clocks.bells[3] == Bell { standard: 3 }
   expect game.board.purse(:player).coins == 10 - 7 + 2 * 6
 }
@@ -27,7 +27,7 @@ test "a village that was only bought drifts back as it spends its gift" {
 test "a market right outlasts the railway's coming, and no gift does" {
   var game = Game.new(valley_with([(2, 3, 3), (14, 13, 3)]))
   _ = game.play(:offer(Offer { village: 3, has_right: true }))
-  game.pass_until(5)
+  game.pass_to_end_of(5)
   _ = game.play(:pass)
   _ = game.play(:offer(Offer { village: 13, coins: 40 }))
   expect game.board.households(:abbess) == 2
@@ -41,9 +41,9 @@ test "a market right outlasts the railway's coming, and no gift does" {
 fn two_bought() -> Game {
   var game = Game.new(valley_with([(2, 1, 6), (2, 3, 3), (3, 14, 9)]))
   _ = game.play(:offer(Offer { village: 1, coins: 1 }))
-  game.pass_until(1)
+  game.pass_to_end_of(1)
   _ = game.play(:offer(Offer { village: 3, coins: 6 }))
-  game.pass_until(2)
+  game.pass_to_end_of(2)
   game
 }
 
@@ -72,7 +72,7 @@ test "a second pact has to wait for the next season, whatever is refused in betw
   game.sign(3)
   expect game.play(:offer(Offer { village: 2 })) fails :already_joined
   expect game.sign(1) fails :second_this_season
-  game.pass_until(3)
+  game.pass_to_end_of(3)
   expect game.sign(3) fails :already_signed
   game.sign(1)
   expect game.board.clocks.bells[1].has_pact and game.board.clocks.bells[3].has_pact
@@ -91,11 +91,11 @@ test "a village under a pact can't be bought, and that's told before a missing r
 test "a pact outlasts its gift, but ends with no refund if its village drifts away" {
   var game = two_bought()
   game.sign(3)
-  game.pass_until(3)
+  game.pass_to_end_of(3)
   game.sign(1)
-  game.pass_until(4)
+  game.pass_to_end_of(4)
   expect game.board.clocks.bells[3] == Bell { standard: 3 }
-  game.pass_until(6)
+  game.pass_to_end_of(6)
   expect game.board.clocks.bells[1] == Bell { standard: 2, has_pact: true }
   expect game.board.purse(:player).coins == 10 + 5 * 6 - 1 - 6 - 2 * 3
 }

@@ -1,4 +1,4 @@
-import ./samples { play_as_computer, valley_with }
+import ./samples { pass_until, play_as_computer, played_until, valley_with }
 import ./survey
 import ./valley { Trade, VillageId }
 
@@ -57,7 +57,7 @@ test "a leader will spend their last coin" {
 
 test "in the last season, a leader offers the whole purse" {
   var game = game_with([(2, 1, 6)], large: [])
-  while not game.is_last_season() { _ = game.play(:pass) }
+  pass_until(edit game, now => now.is_last_season())
   expect choose_move(game) == :offer(Offer { village: 1, coins: 10 + 5 * 6 })
 }
 
@@ -89,11 +89,7 @@ test "a leader signs the village whose loss would cost the most, with those that
 }
 
 test "a leader signs in the last season, but not on the last turn" {
-  var game = Game.new(survey.new_valley(1))
-  while not game.is_last_turn() {
-    if game.leader() == :player { _ = game.play(:pass) } else { play_as_computer(edit game) }
-  }
-
+  game = played_until(1, now => now.is_last_turn(), player_passes: true)
   expect danger.threats(game.board, :squire, :all_of_it).any(threat => {
     threat.loss >= 4 and game.board.is_in_bloc(:squire, threat.offer.village)
   })
@@ -131,24 +127,18 @@ fn squire_ending(game: Game, move: Move) -> (Int, Int) {
 test "the Squire makes the last deal that he'd choose just if it ends better than a pass" (
   seed: Int,
 ) {
-  var game = Game.new(survey.new_valley(seed))
-  while not game.is_last_turn() { play_as_computer(edit game) }
+  game = played_until(seed, now => now.is_last_turn())
   chosen = last_move(game, most_promising(game))
   is_better = squire_ending(game, chosen) > squire_ending(game, :pass)
   expect choose_move(game) == if is_better { chosen } else { :pass }
 }
 
-test "a computer leader adds no pact to an offer" (seed: Int) {
+test "a computer leader adds no pact to an offer, and is never refused" (seed: Int) {
   var game = Game.new(survey.new_valley(seed))
   while not game.is_over() {
     expect choose_move(game) is not :offer(Offer { has_pact: true, .. })
     play_as_computer(edit game)
   }
-}
-
-test "a computer leader's pacts and offers are never refused" (seed: Int) {
-  var game = Game.new(survey.new_valley(seed))
-  while not game.is_over() { play_as_computer(edit game) }
 }
 
 // How many of the first `games` valleys each leader wins. A thrifty player just buys whichever

@@ -1,4 +1,4 @@
-// Valleys that are small enough to work out by hand, and boards that random play has led to.
+// Valleys that are small enough to work out by hand, and boards and games that play has led to.
 import ./board { Board, Offer }
 import ./game { Game }
 import ./leaders { Leader, seated_at }
@@ -45,8 +45,28 @@ pub fn board_after(seed: Int, offers: [WildOffer]) -> Board {
   board
 }
 
-// Plays a whole turn as the computer would, whoever's it is.
+// Plays a whole turn as the computer would, whoever's it is. A refusal fails the test.
 pub fn play_as_computer(edit game: Game) {
   if rivals.choose_pact(game) is some(village) { game.sign(village) }
   _ = game.play(rivals.choose_move(game))
+}
+
+// This valley's game, once the computer has played it up to the turn that's wanted. It takes the
+// player's turns too, unless they only pass.
+pub fn played_until(seed: Int, is_wanted: fn(Game) -> Bool, player_passes: Bool = false) -> Game {
+  var game = Game.new(survey.new_valley(seed))
+  while not is_wanted(game) {
+    if player_passes and game.leader() == :player {
+      _ = game.play(:pass)
+    } else {
+      play_as_computer(edit game)
+    }
+  }
+
+  game
+}
+
+// Every leader passes, up to the turn that's wanted.
+pub fn pass_until(edit game: Game, is_wanted: fn(Game) -> Bool) {
+  while not is_wanted(game) { _ = game.play(:pass) }
 }

@@ -1,4 +1,4 @@
-import ./samples { play_as_computer, valley_with }
+import ./samples { pass_until, played_until, valley_with }
 import ./survey
 
 test "a deal is told with each village that it tips" {
@@ -47,8 +47,7 @@ test "the verdict names the winner, or a tie" {
 }
 
 test "the survivors are the standards that are still rung" (seed: Int) {
-  var game = Game.new(survey.new_valley(seed))
-  while not game.is_over() { play_as_computer(edit game) }
+  game = played_until(seed, now => now.is_over())
   survived = survivors(game.board)
   expect Set.of(survived.map(survivor => survivor.standard))
     == Set.of(game.board.clocks.bells.map(bell => bell.standard))
@@ -65,7 +64,7 @@ test "the ending shows the final map, and the most households win, not the most 
   _ = game.play(:offer(Offer { village: 6, coins: 6 }))
   _ = game.play(:offer(Offer { village: 10, coins: 1 }))
   _ = game.play(:offer(Offer { village: 16, coins: 6 }))
-  while not game.is_over() { _ = game.play(:pass) }
+  pass_until(edit game, now => now.is_over())
   expect ending(game).join("\n").lines() == [
     "=== The railway arrives ===",
     "",

@@ -1,6 +1,4 @@
-import ./game { Game }
-import ./samples { WildOffer, board_after, play_as_computer, valley_with }
-import ./survey
+import ./samples { WildOffer, board_after, pass_until, played_until, valley_with }
 
 // Village 3 costs 4 coins, and tips village 4, which then helps to hold it.
 fn sample() -> Board {
@@ -99,8 +97,7 @@ test "a preview's figure without gifts counts a village that a market right woul
 }
 
 test "a preview tells what the offer then does, and what's left if the railway comes" (seed: Int) {
-  var game = Game.new(survey.new_valley(seed))
-  while not game.is_last_season() { play_as_computer(edit game) }
+  game = played_until(seed, now => now.is_last_season())
   has_pact = each(false, true)
   coins = game.board.purse(:player).coins - if has_pact { 3 } else { 0 }
   for village in game.board.neighbors(:player) {
@@ -108,17 +105,17 @@ test "a preview tells what the offer then does, and what's left if the railway c
     var played = copy game
     turn = played.play(:offer(offer)) catch _ { continue }
     told = story.turn(played, turn).filter(line => line.starts_with("  "))
-    now = played.board.households(:player)
+    at_once = played.board.households(:player)
     warning: Text = if danger_table(played.board, :all_of_it).lines().get(1) is some(top_row) {
       "Then one rival offer could cost you {top_row.words().last() else panic("an empty row")}."
     } else {
       "Then no rival offer could cost you any."
     }
 
-    while not played.is_over() { _ = played.play(:pass) }
+    pass_until(edit played, now => now.is_over())
     last = played.board.households(:player)
     expect preview(game.board, :all_of_it, offer)[1..]
-      == told + ["You'd have {now} households, or {last} without gifts.", warning]
+      == told + ["You'd have {at_once} households, or {last} without gifts.", warning]
   }
 }
 

@@ -1,9 +1,7 @@
 // Whole games: how the seasons go by, and who wins.
 import server/scenarios
-import ../game { Game }
-import ../samples { play_as_computer }
+import ../samples { played_until }
 import ../story
-import ../survey
 import ./typing { audited_game, transcript }
 
 test "the seasons are counted off in order" with scenarios {
@@ -19,11 +17,7 @@ test "the seasons are counted off in order" with scenarios {
 }
 
 test "the computer leaders play the moves that they choose, to the end" with scenarios {
-  var game = Game.new(survey.new_valley(7))
-  while not game.is_over() {
-    if game.leader() == :player { _ = game.play(:pass) } else { play_as_computer(edit game) }
-  }
-
+  game = played_until(7, now => now.is_over(), player_passes: true)
   expect transcript(7, "pass\n".repeat(6)).ends_with(story.ending(game).join("\n") + "\n")
 }
 

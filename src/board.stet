@@ -42,7 +42,7 @@ pub type Refusal =
   | second_pact
   | too_few_coins
 
-pub type PactRefusal = not_in_bloc | own_seat | already_signed | second_this_season
+pub type PactRefusal = not_in_bloc | own_seat | already_signed | second_pact
 
 // An accepted offer, the switches that it set off, and whether its village then signed a pact.
 pub data Deal { offer: Offer, accepted: Switch, tipped: List<Switch>, is_signed: Bool = false }
@@ -354,7 +354,7 @@ pub fn Board.pact_obstacle(self, leader: Leader, village: VillageId) -> PactRefu
   if not @is_in_bloc(leader, village) { return :not_in_bloc }
   if village == leader.seat { return :own_seat }
   if @clocks.bells[village].has_pact { return :already_signed }
-  if @has_signed(leader) { return :second_this_season }
+  if @has_signed(leader) { return :second_pact }
   none
 }
 

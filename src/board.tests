@@ -60,7 +60,7 @@ test "each leader has one pact to sign, until a new season begins" {
   _ = board.make_offer(:player, Offer { village: 3, coins: 4 })
   board.sign(:player, 3)
   expect Leader.all.filter(leader => board.has_signed(leader)) == [:player]
-  expect board.pact_obstacle(:player, 4) == :second_this_season
+  expect board.pact_obstacle(:player, 4) == :second_pact
   board.begin_season()
   expect board.pact_obstacle(:player, 4) is none
 }

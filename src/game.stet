@@ -76,7 +76,7 @@ pub spec fn reason_not_to_sign(game: Game, village: VillageId) -> PactRefusal? {
   if bell.standard != game.leader().seat { return :not_in_bloc }
   if village == game.leader().seat { return :own_seat }
   if bell.has_pact { return :already_signed }
-  if game.has_signed() { :second_this_season } else { none }
+  if game.has_signed() { :second_pact } else { none }
 }
 
 // Every leader signs through here, on their one turn of the season. They still have their move.

@@ -63,7 +63,7 @@ test "a refused pact changes nothing, and gives the first reason that applies" {
   expect game.sign(each(0, 14)) fails :not_in_bloc
   expect game.sign(2) fails :own_seat
   expect game.sign(3) fails :already_signed
-  expect game.sign(1) fails :second_this_season
+  expect game.sign(1) fails :second_pact
   expect game == before
 }
 
@@ -71,7 +71,7 @@ test "a second pact has to wait for the next season, whatever is refused in betw
   var game = two_bought()
   game.sign(3)
   expect game.play(:offer(Offer { village: 2 })) fails :already_joined
-  expect game.sign(1) fails :second_this_season
+  expect game.sign(1) fails :second_pact
   game.pass_to_end_of(3)
   expect game.sign(3) fails :already_signed
   game.sign(1)

@@ -75,7 +75,7 @@ fn model_pact_refusal(
     (bells[village].standard != seat, PactRefusal.not_in_bloc),
     (village == seat, PactRefusal.own_seat),
     (bells[village].has_pact, PactRefusal.already_signed),
-    (signed > 0, PactRefusal.second_this_season),
+    (signed > 0, PactRefusal.second_pact),
   ].first_where(reason => reason.0)?.1
 }
 

@@ -154,6 +154,8 @@ fn worst_danger(board: Board, spending: Spending) -> Text {
   "Then one rival offer could cost you {worst.loss}."
 }
 
+const one_pact_a_season = "You can sign only one pact a season."
+
 pub fn refusal(board: Board, offer: Offer, reason: Refusal) -> Text {
   name = board.land.villages[offer.village].name
   match reason {
@@ -166,7 +168,7 @@ pub fn refusal(board: Board, offer: Offer, reason: Refusal) -> Text {
     }
     :no_road => "{name} has no road to a village on your time."
     :too_few_coins => "That takes {offer.cost().with_noun("coin", "coins")}, and you have {board.purse(:player).coins}."
-    :second_pact => pact_refusal(board, offer.village, :second_this_season)
+    :second_pact => one_pact_a_season
     :no_right_left => "You have no market right left to give."
     :declined => {
       price = Offer { ..offer, coins: board.price(:player, offer.village, offer.has_right) }
@@ -181,6 +183,6 @@ pub fn pact_refusal(board: Board, village: VillageId, reason: PactRefusal) -> Te
     :not_in_bloc => "{name} doesn't keep your time."
     :own_seat => "{name} is your seat, and needs no pact."
     :already_signed => "{name} has already signed."
-    :second_this_season => "You can sign only one pact a season."
+    :second_pact => one_pact_a_season
   }
 }

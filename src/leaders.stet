@@ -9,6 +9,9 @@ pub table Leader | title: Str   | mid_sentence: Str | seat: VillageId | mark: u8
 
 pub const leader_count = 3
 
+// How a table names the leader, with the mark that their bloc has on the map.
+pub fn Leader.label(self) -> Text { "{Char(@mark)} {@title}" }
+
 pub fn seated_at(village: VillageId) -> Leader? {
   Leader.all.first_where(leader => leader.seat == village)
 }

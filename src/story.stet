@@ -169,12 +169,7 @@ pub fn ending(game: Game) -> List<Text> {
   survived = survivors(game.board)
   var rows: List<List<Text>> = [["Standard", "Noon", "Leader", "Villages", "Households"]]
   for Survivor { standard, villages, households } in survived {
-    leader: Text = if seated_at(standard) is some(found) {
-      "{Char(found.mark)} {found.title}"
-    } else {
-      ""
-    }
-
+    leader = seated_at(standard)?.label() else ""
     rows.push([
       time_name(land, standard),
       land.noon(standard),

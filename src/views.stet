@@ -18,7 +18,7 @@ fn leaders_table(board: Board) -> Text {
   for leader in Leader.all {
     purse = board.purse(leader)
     rows.push([
-      "{Char(leader.mark)} {leader.title}",
+      leader.label(),
       "{board.households(leader)}",
       "{lasting.households(leader)}",
       "{purse.coins}",
@@ -74,7 +74,7 @@ pub fn danger_table(board: Board, spending: Spending) -> Text {
   var rows: List<List<Text>> = [["Rival", "Village", "Payment", "You'd lose"]]
   for threat in threats {
     rows.push([
-      "{Char(threat.rival.mark)} {threat.rival.title}",
+      threat.rival.label(),
       board.land.villages[threat.offer.village].name,
       story.payment(threat.offer),
       "{threat.loss}",

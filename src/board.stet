@@ -14,6 +14,8 @@ const opening_purse = Purse { coins: 10, rights: 2 }
 // What each leader gets between seasons. It's the same for all, so that a lead doesn't feed itself.
 pub const income = 6
 
+// The claims and spec functions below spell this 3 out, on purpose. They take it from the rules, so
+// that a wrong price here fails its proofs.
 pub const pact_price = 3
 
 // A price for adopting the leader's time: coins, a market right, or both. It may ask for a pact
@@ -27,6 +29,7 @@ pub data Offer {
 
 // The coins that the leader's purse has to cover.
 pub fn Offer.cost(self) -> Int {
+  // The 3 is written out to check pact_price.
   claim result == @coins + if @has_pact { 3 } else { 0 }
 
   @coins + if @has_pact { pact_price } else { 0 }
@@ -151,6 +154,8 @@ pub fn Board.price(self, leader: Leader, village: VillageId, has_right: Bool) ->
 
 // What the village would ring and hold if it took the offer.
 pub fn bell_for(leader: Leader, offer: Offer) -> Bell {
+  // This repeats the code on purpose. The claims that a village gets the whole offer call bell_for
+  // too, so without this one, a slip in the line below would change them and go unnoticed.
   claim result == Bell { standard: leader.seat, gift: offer.coins, has_market: offer.has_right }
 
   Bell { standard: leader.seat, gift: offer.coins, has_market: offer.has_right }

@@ -12,7 +12,8 @@ import ./valley { VillageId, village_count }
 // The coins that a leader would give for one more market right.
 const coins_per_right = 12
 
-// The fewest households that a leader would sign a pact to keep.
+// The fewest households that a leader would sign a pact to keep. The claim below spells it out, to
+// check it.
 const loss_worth_a_pact = 4
 
 // The village to sign before the move: the first of the leader's own that it would hurt to lose.

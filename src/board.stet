@@ -7,6 +7,8 @@ import ./clocks {
 import ./leaders { Leader, are_seats_secure, leader_count, seated_at }
 import ./valley { Valley, VillageId, village_count }
 
+part proofs/pacts
+
 pub data Purse { coins: Size, rights: Size }
 
 const opening_purse = Purse { coins: 10, rights: 2 }
@@ -249,6 +251,7 @@ pub spec fn coins_paid(deal: Deal) -> Int {
   deal.offer.coins + if deal.is_signed { 3 } else { 0 }
 }
 
+// proofs/pacts.stet adds that an offer moves the same villages with a pact as without one.
 pub fn Board.make_offer(edit self, leader: Leader, offer: Offer) -> Deal {
   claim terminates
   claim @land == old @land
@@ -336,22 +339,6 @@ pub fn Board.after(self, leader: Leader, offer: Offer) -> Board {
   var board = copy self
   _ = board.make_offer(leader, offer) catch _ { panic("only an offer that's taken is tried") }
   board
-}
-
-// An offer that's accepted with a pact would be accepted without one too, and the same villages
-// would make the same switches.
-pub proof fn pact_changes_no_switch(board: Board, leader: Leader, with_pact: Deal, without: Deal) {
-  require without.offer == Offer { ..with_pact.offer, has_pact: false }
-  require is_true_deal(board.land, board.clocks.bells, leader, with_pact)
-  require is_true_deal(board.land, board.clocks.bells, leader, without)
-  claim if would_be_taken(board, leader, with_pact.offer) {
-    would_be_taken(board, leader, without.offer)
-  }
-
-  claim with_pact.accepted == without.accepted and with_pact.tipped == without.tipped
-
-  bells = after_switch(board.clocks.bells, without.accepted)
-  alike_valleys_settle_alike(board.land, bells, bells, with_pact.tipped, without.tipped)
 }
 
 // Why this village can't sign a pact with the leader, if it can't.

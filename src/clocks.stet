@@ -3,7 +3,7 @@ import ./valley {
   Road, Standard, Valley, VillageId, full_trade, has_rich_market, pride, village_count,
 }
 
-part proofs/markets, proofs/pacts, proofs/settling
+part proofs/markets, proofs/one_outcome, proofs/settling_ends
 
 // A village's time, and what it holds for keeping that time. It forfeits those if it switches.
 pub data Bell {
@@ -107,6 +107,11 @@ pub spec fn are_free_choices(land: Valley, bells: [Bell], switches: [Switch]) ->
     and last.to.gift == 0
     and not last.to.has_market
     and not last.to.has_pact
+}
+
+// These switches are all that happens when the villages are left to themselves.
+pub spec fn is_settling(land: Valley, bells: [Bell], switches: [Switch]) -> Bool {
+  are_free_choices(land, bells, switches) and is_at_rest(land, replayed(bells, switches))
 }
 
 // The village rings its own noon, and holds a market right for doing so.

@@ -5,6 +5,8 @@ import ./game { Game, season_ends_as_foreseen }
 import ./leaders { Leader }
 import ./valley { VillageId, village_count }
 
+part proofs/no_hidden_loss
+
 // A rival's offer, and the households that it would cost.
 pub data Threat { rival: Leader, offer: Offer, loss: Int }
 
@@ -47,6 +49,7 @@ spec fn rank(threat: Threat) -> (Int, Int, Int) {
 }
 
 // `spending` is how much of each gift this season's end will take.
+// proofs/no_hidden_loss.stet holds the Squire's rows to what the game really does as he moves.
 pub fn threats(board: Board, leader: Leader, spending: Spending) -> List<Threat> {
   // Each is an offer that the rival could really make, with its real loss, and none is missing.
   claim every threat: Threat {
@@ -70,30 +73,6 @@ pub fn threats(board: Board, leader: Leader, spending: Spending) -> List<Threat>
   }
 
   found.sorted_by(threat => (-threat.loss, threat.offer.village, Int(threat.rival)))
-}
-
-// No false promise of safety. If an offer that's tried for the Squire would really end the season
-// with fewer households for a leader than his pass, it has a row, with at least that loss.
-pub proof fn no_loss_to_the_squire_is_hidden(game: Game, leader: Leader, offer: Offer) {
-  require game.leader() == :squire, leader != :squire, is_plainest(game.board, :squire, offer)
-  claim if game.after(:offer(offer)) returns dealt
-      and game.after(:pass) returns passed
-      and loss_from(game.board, leader, game.spending(), :squire, offer) returns _
-      and threats(game.board, leader, game.spending()) returns rows {
-    lost = passed.board.households(leader) - dealt.board.households(leader)
-    if lost > 0 {
-      any row in rows {
-        row.rival == :squire and row.offer == offer and row.loss >= lost
-      }
-    }
-  }
-
-  if loss_from(game.board, leader, game.spending(), :squire, offer) returns loss
-      and threats(game.board, leader, game.spending()) returns rows {
-    season_ends_as_foreseen(game, :pass, game.board, leader)
-    season_ends_as_foreseen(game, :offer(offer), game.board.after(:squire, offer), leader)
-    prove if loss > 0 { rows.has(Threat { rival: :squire, offer, loss }) }
-  }
 }
 
 fn threat_from(

@@ -10,6 +10,8 @@ import ./clocks {
 import ./leaders { Leader, are_seats_secure, leader_count }
 import ./valley { Valley, VillageId }
 
+part proofs/last_pact, proofs/season_end
+
 pub const season_count = 6
 const turn_count = season_count * leader_count
 
@@ -201,131 +203,6 @@ pub fn Game.after(self, move: Move) -> Game {
   var game = copy self
   _ = game.play(move) catch _ { panic("only a move that's allowed is tried") }
   game
-}
-
-// The Squire's move ends the season with the same scores as spending the gifts on `dealt`, which is
-// the board after his deal, if he makes one.
-pub proof fn season_ends_as_foreseen(game: Game, move: Move, dealt: Board, leader: Leader) {
-  require game.leader() == :squire, is_dealt(game, move, dealt)
-  claim if game.after(move) returns real and dealt.once_spent(game.spending()) returns foreseen {
-    real.board.households(leader) == foreseen.households(leader)
-  }
-
-  if game.after(move) returns real and dealt.once_spent(game.spending()) returns foreseen {
-    spent = after_spending(dealt.clocks.bells, game.spending())
-    prove every turn: Turn {
-      if turn.leader == :squire
-          and tells_of_move(game.board, move, turn)
-          and turn.deal is some(made) {
-        after_deal(game.board.clocks.bells, made) == dealt.clocks.bells[..]
-      }
-    } by {
-      deal_is_foreseen(game, move, dealt, turn)
-    }
-
-    prove every one: [Switch] {
-      every other: [Switch] {
-        if is_settling(game.board.land, spent, one) and is_settling(game.board.land, spent, other) {
-          one == other
-        }
-      }
-    } by {
-      alike_valleys_settle_alike(game.board.land, spent, spent, one, other)
-    }
-
-    prove real.board.clocks.bells[..] == foreseen.clocks.bells[..]
-  }
-}
-
-pub spec fn is_dealt(game: Game, move: Move, dealt: Board) -> Bool {
-  :offer(offer) = move else return dealt == game.board
-  dealt.land == game.board.land and not offer.has_pact and any deal: Deal {
-    deal.offer == offer
-      and is_true_deal(game.board.land, game.board.clocks.bells, game.leader(), deal)
-      and dealt.clocks.bells[..] == after_deal(game.board.clocks.bells, deal)
-  }
-}
-
-proof fn deal_is_foreseen(game: Game, move: Move, dealt: Board, turn: Turn) {
-  require is_dealt(game, move, dealt),
-    turn.leader == game.leader(),
-    tells_of_move(game.board, move, turn)
-  claim if turn.deal is some(made) {
-    after_deal(game.board.clocks.bells, made) == dealt.clocks.bells[..]
-  }
-
-  if turn.deal is some(made) {
-    prove every deal: Deal {
-      if deal.offer == made.offer
-          and is_true_deal(game.board.land, game.board.clocks.bells, game.leader(), deal) {
-        deal == made
-      }
-    } by {
-      pact_changes_no_switch(game.board, game.leader(), deal, made)
-    }
-  }
-}
-
-// The railway takes every gift, so a pact that comes with the last move can't change the score.
-pub proof fn last_pact_changes_no_score(game: Game, offer: Offer) {
-  require game.is_last_turn(), is_allowed(game, :offer(offer))
-
-  spec plain = Offer { ..offer, has_pact: false }
-  claim if game.after(:offer(offer)) returns signed and game.after(:offer(plain)) returns unsigned {
-    every leader: Leader {
-      signed.board.households(leader) == unsigned.board.households(leader)
-    }
-  }
-
-  if game.after(:offer(offer)) returns signed and game.after(:offer(plain)) returns unsigned {
-    prove every one: Turn {
-      every other: Turn {
-        if is_last_turn_of(game, offer, one, signed)
-            and is_last_turn_of(game, plain, other, unsigned) {
-          are_alike(signed.board.clocks.bells, unsigned.board.clocks.bells)
-        }
-      }
-    } by {
-      last_turns_end_alike(game, offer, one, signed, other, unsigned)
-    }
-
-    prove are_alike(signed.board.clocks.bells, unsigned.board.clocks.bells)
-  }
-}
-
-spec fn is_last_turn_of(game: Game, offer: Offer, turn: Turn, after: Game) -> Bool {
-  turn.leader == game.leader()
-    and turn.drift is not none
-    and after.is_over()
-    and after.board.land == game.board.land
-    and tells_of_move(game.board, :offer(offer), turn)
-    and tells_of_bells(game.board, turn, after)
-}
-
-proof fn last_turns_end_alike(
-  game: Game,
-  offer: Offer,
-  one: Turn,
-  signed: Game,
-  other: Turn,
-  unsigned: Game,
-) {
-  require is_last_turn_of(game, offer, one, signed)
-  require is_last_turn_of(game, Offer { ..offer, has_pact: false }, other, unsigned)
-  claim are_alike(signed.board.clocks.bells, unsigned.board.clocks.bells)
-
-  if (one.deal, one.drift, other.deal, other.drift)
-      is (some(with_pact), some(ones), some(without), some(others)) {
-    pact_changes_no_switch(game.board, game.leader(), with_pact, without)
-    bells = game.board.clocks.bells
-    alike_valleys_settle_alike(
-      game.board.land,
-      after_spending(after_deal(bells, with_pact), :all_of_it),
-      after_spending(after_deal(bells, without), :all_of_it),
-      ones,
-      others,
-    )
-  }
 }
 
 // Nobody has more households than this leader.

@@ -9,6 +9,8 @@ import ./game {
 import ./leaders { Leader }
 import ./valley { VillageId, village_count }
 
+part proofs/last_move
+
 // The coins that a leader would give for one more market right.
 const coins_per_right = 12
 
@@ -148,27 +150,6 @@ fn last_move(game: Game, promising: Move) -> Move {
 spec fn ends_as_well(game: Game, best: Move, move: Move) -> Bool {
   if game.after(best) returns chosen and game.after(move) returns other {
     ends_no_worse(chosen.board, other.board, game.leader())
-  }
-}
-
-// Each move without a pact can be played to the end, and none ends better than this one.
-spec fn beats_plain_moves(game: Game, best: Move) -> Bool {
-  every move: Move {
-    if is_plain_move(game, move) {
-      game.after(move) returns _ and ends_as_well(game, best, move)
-    }
-  }
-}
-
-// An offer with a pact ends just as the same offer does without one.
-proof fn pacts_need_no_try(game: Game, best: Move, move: Move) {
-  require game.is_last_turn(), is_allowed(game, move), beats_plain_moves(game, best)
-  claim ends_as_well(game, best, move)
-
-  if move is :offer(offer) {
-    plain = Move.offer(Offer { ..offer, has_pact: false })
-    prove game.after(plain) returns _ and ends_as_well(game, best, plain)
-    last_pact_changes_no_score(game, offer)
   }
 }
 

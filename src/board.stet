@@ -9,6 +9,8 @@ import ./valley { Valley, VillageId, village_count }
 
 part proofs/pacts
 
+pub const season_count = 6
+
 pub data Purse { coins: Size, rights: Size }
 
 const opening_purse = Purse { coins: 10, rights: 2 }
@@ -56,6 +58,7 @@ pub type Board {
   pub readonly land: Valley,
   pub readonly clocks: Clocks,
   pub readonly purses: [Purse; leader_count],
+  pub readonly seasons_past: Int where 0 <= it < season_count,  // How many came before this one.
   pub readonly signers: [Bool; leader_count],  // Whether each leader has signed a pact this season.
 }
   // Play never goes on while a village still wants to change.
@@ -70,8 +73,16 @@ pub fn Board.new(take land: Valley) -> Board {
 
   var clocks = Clocks.new(Leader.all.map(leader => leader.seat))
   _ = clocks.settle(land)
-  Board { land, clocks, purses: [opening_purse; leader_count], signers: [false; leader_count] }
+  Board {
+    land,
+    clocks,
+    purses: [opening_purse; leader_count],
+    seasons_past: 0,
+    signers: [false; leader_count],
+  }
 }
+
+pub fn Board.is_last_season(self) -> Bool { @seasons_past == season_count - 1 }
 
 pub fn Board.purse(self, leader: Leader) -> Purse { @purses[Int(leader)] }
 
@@ -254,7 +265,7 @@ pub spec fn coins_paid(deal: Deal) -> Int {
 // proofs/pacts.stet adds that an offer moves the same villages with a pact as without one.
 pub fn Board.make_offer(edit self, leader: Leader, offer: Offer) -> Deal {
   claim terminates
-  claim @land == old @land
+  claim @land == old @land and @seasons_past == old @seasons_past
 
   // A neighbor takes any offer that the leader can pay, if and only if it strictly gains by it,
   // unless that would bring a second pact.
@@ -329,7 +340,7 @@ pub fn Board.make_offer(edit self, leader: Leader, offer: Offer) -> Deal {
 // The board as it would stand after this offer, which has to be one that would be taken.
 pub fn Board.after(self, leader: Leader, offer: Offer) -> Board {
   proved require would_be_taken(self, leader, offer)
-  claim result.land == @land
+  claim result.land == @land and result.seasons_past == @seasons_past
   claim any deal: Deal {
     deal.offer == offer
       and is_true_deal(@land, @clocks.bells, leader, deal)
@@ -354,6 +365,7 @@ pub fn Board.pact_obstacle(self, leader: Leader, village: VillageId) -> PactRefu
 // That's the leader's pact for the season, and nothing else has changed.
 pub spec fn is_paid_pact(before: Board, after: Board, leader: Leader, village: VillageId) -> Bool {
   after.land == before.land
+    and after.seasons_past == before.seasons_past
     and is_signing(before.clocks.bells, after.clocks.bells, village, 3)
     and every other: Leader {
       after.purse(other).coins == before.purse(other).coins - (if other == leader { 3 } else { 0 })
@@ -372,10 +384,17 @@ pub fn Board.sign(edit self, leader: Leader, village: VillageId) {
   @clocks.sign(village, pact_price)
 }
 
+// How much of each gift is spent as this season ends. If gifts outlasted the game, whoever moved
+// last could simply buy it.
+pub fn Board.spending(self) -> Spending {
+  if @is_last_season() { :all_of_it } else { :half }
+}
+
 // The villages spend their gifts, and reconsider without what they've spent.
 pub fn Board.spend_gifts(edit self, spending: Spending) -> List<Switch> {
   claim terminates
   claim @land == old @land and @purses == old @purses and @signers == old @signers
+  claim @seasons_past == old @seasons_past
 
   // Here too, a time changes only by its village's own free choice.
   spec spent = after_spending(old @clocks.bells, spending)
@@ -391,13 +410,15 @@ pub fn Board.spend_gifts(edit self, spending: Spending) -> List<Switch> {
 
 // Each leader gets their income, and may sign a pact again.
 pub fn Board.begin_season(edit self) {
-  claim @land == old @land and @clocks == old @clocks
+  proved require not @is_last_season()
+  claim @land == old @land and @clocks == old @clocks and @seasons_past == old @seasons_past + 1
   claim every leader: Leader {
     @purse(leader).coins == (old self).purse(leader).coins + income
       and @purse(leader).rights == (old self).purse(leader).rights
       and not @has_signed(leader)
   }
 
+  @seasons_past += 1
   for edit purse in @purses { purse.coins += income }
   @signers = [false; leader_count]
 }

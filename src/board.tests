@@ -1,5 +1,11 @@
 import ./samples { valley_with }
 
+// Gives out a new season's income and pacts, as often as a test likes. It's then the second season.
+pub fn add_income(edit board: Board) {
+  board.seasons_past = 0
+  board.begin_season()
+}
+
 // The player's seat is village 2. Village 3 would lose 3 on its time, and 4 and 5 are near to
 // tipping.
 fn sample() -> Board {

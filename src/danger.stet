@@ -101,7 +101,7 @@ fn loss_from(board: Board, leader: Leader, spending: Spending, rival: Leader, of
 
   dealt = board.after(rival, offer)
   at_once = board.households(leader) - dealt.households(leader)
-  if rival != :squire { return at_once }
+  if not rival.ends_season() { return at_once }
   passed = board.once_spent(spending)
   max(at_once, passed.households(leader) - dealt.once_spent(spending).households(leader))
 }

@@ -86,7 +86,8 @@ test "a Squire's row has the greater of its loss at once and at the season's rea
     var waited = copy game
     pass_until(edit waited, now => now.leader() == :squire)
     leader = game.leader()
-    rows = threats(game.board, leader, game.spending()).filter(threat => threat.rival == :squire)
+    rows =
+      threats(game.board, leader, game.board.spending()).filter(threat => threat.rival == :squire)
     for village in 0..village_count {
       var bought = copy game.board
       offer = bid_up(edit bought, :squire, village) else continue

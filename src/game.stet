@@ -4,16 +4,13 @@ import ./board {
   is_paid_pact, is_true_deal, pact_changes_no_switch, pact_price, would_be_taken,
 }
 import ./clocks {
-  Spending, Switch, after_spending, alike_valleys_settle_alike, are_alike, are_free_choices,
-  is_settling, replayed,
+  Switch, after_spending, alike_valleys_settle_alike, are_alike, are_free_choices, is_settling,
+  replayed,
 }
-import ./leaders { Leader, are_seats_secure, leader_count }
+import ./leaders { Leader, are_seats_secure }
 import ./valley { Valley, VillageId }
 
 part proofs/last_pact, proofs/season_end
-
-pub const season_count = 6
-const turn_count = season_count * leader_count
 
 pub type Move = offer(Offer) | pass
 
@@ -21,52 +18,44 @@ pub type Move = offer(Offer) | pass
 // followed as the gifts were spent.
 pub data Turn { leader: Leader, deal: Deal?, drift: List<Switch>? }
 
-pub type Game { pub readonly board: Board, turns_taken: Int where 0 <= it <= turn_count }
+// The board knows which season it is.
+pub type Game { pub readonly board: Board, whose_turn: Leader, has_ended: Bool }
+  // The game ends only with the last move of the last season.
+  claim if @has_ended { @board.is_last_season() and @whose_turn == :player }
+
   // Whoever may still sign this season can pay for it, so no pact is refused for want of coins.
   claim every leader: Leader {
-    if @turns_taken < turn_count and Int(leader) >= @turns_taken % leader_count {
+    if not @has_ended and Int(leader) >= Int(@whose_turn) {
       @board.has_signed(leader) or @board.purse(leader).coins >= pact_price
     }
   }
 
   // Nobody has signed before their turn of the season.
   claim every leader: Leader {
-    if @turns_taken < turn_count and Int(leader) > @turns_taken % leader_count {
-      not @board.has_signed(leader)
-    }
+    if not @has_ended and Int(leader) > Int(@whose_turn) { not @board.has_signed(leader) }
   }
 
 pub fn Game.new(take land: Valley) -> Game {
   proved require are_seats_secure(land)
   claim result.leader() == :player and not result.is_over() and not result.has_signed()
+  claim result.board.seasons_past == 0
 
   // Nobody starts with more than anyone else.
   claim every leader: Leader { result.board.purse(leader) == result.board.purse(:player) }
 
-  Game { board: Board.new(land), turns_taken: 0 }
+  Game { board: Board.new(land), whose_turn: :player, has_ended: false }
 }
 
-pub fn Game.is_over(self) -> Bool { @turns_taken == turn_count }
+pub fn Game.is_over(self) -> Bool { @has_ended }
 
-// The number of seasons that have ended.
-pub fn Game.seasons_past(self) -> Int { @turns_taken / leader_count }
+pub fn Game.leader(self) -> Leader { @whose_turn }
 
-pub fn Game.is_last_season(self) -> Bool { @seasons_past() == season_count - 1 }
+pub fn Game.is_last_turn(self) -> Bool { @board.is_last_season() and @whose_turn.ends_season() }
 
-pub fn Game.is_last_turn(self) -> Bool { @turns_taken == turn_count - 1 }
-
-// How much of each gift is spent as this season ends. If gifts outlasted the game, whoever moved
-// last could simply buy it.
-pub fn Game.spending(self) -> Spending {
-  if @is_last_season() { :all_of_it } else { :half }
-}
-
-// Whose turn it is.
-pub fn Game.leader(self) -> Leader { Leader.all[@turns_taken % leader_count] }
-
-// Whether this leader has a turn to come after the present one.
+// Whether this leader has a turn to come after the present one. Each has one a season, so until the
+// last season they all do.
 pub fn Game.moves_again(self, leader: Leader) -> Bool {
-  (season_count - 1) * leader_count + Int(leader) > @turns_taken
+  not @has_ended and (not @board.is_last_season() or leader.moves_after(@whose_turn))
 }
 
 // Whether the leader whose turn it is has signed a pact this season.
@@ -91,7 +80,7 @@ pub fn Game.sign(edit self, village: VillageId) {
   claim if succeeds { is_paid_pact(old @board, @board, @leader(), village) }
 
   // Signing doesn't take the turn, and can't be done twice in one.
-  claim @turns_taken == old @turns_taken
+  claim @leader() == (old self).leader() and not @is_over()
   claim if succeeds { not (old self).has_signed() and @has_signed() }
 
   if @board.pact_obstacle(@leader(), village) is some(refusal) { fail refusal }
@@ -127,8 +116,6 @@ pub fn Game.play(edit self, move: Move) -> Turn {
   // A refused offer doesn't even cost the turn, and a pass is never refused.
   claim succeeds == is_allowed(old self, move)
   claim if fails { self == old self }
-  claim if succeeds { @turns_taken == old @turns_taken + 1 }
-  claim if succeeds { @is_over() == (old self).is_last_turn() }
 
   // Each turn may have a pact of its own, and no leader can buy a village that's under one.
   claim if succeeds and not @is_over() { not @has_signed() }
@@ -147,6 +134,13 @@ pub fn Game.play(edit self, move: Move) -> Turn {
     result.leader == (old self).leader()
       and (result.leader, @leader()) is (:player, :abbess) | (:abbess, :squire) | (:squire, :player)
       and (result.drift is not none) == (result.leader == :squire)
+  }
+
+  // The next season then begins, unless that was the last, which ends the game.
+  claim if succeeds {
+    @is_over() == (result.leader == :squire and (old @board).is_last_season())
+      and @board.seasons_past
+        == (old @board).seasons_past + Int(result.leader == :squire and not @is_over())
   }
 
   // No gift outlasts the game, so coins alone can't hold a village when the households are counted.
@@ -169,24 +163,22 @@ pub fn Game.play(edit self, move: Move) -> Turn {
         0
       }
 
-      earned = if @turns_taken % leader_count == 0 and not @is_over() { income } else { 0 }
+      earned = if result.leader == :squire and not @is_over() { income } else { 0 }
       @board.purse(leader).coins == before.coins - coins + earned
         and @board.purse(leader).rights == before.rights - if gave_right { 1 } else { 0 }
     }
   }
 
   leader = @leader()
-  is_last_turn = @is_last_turn()
-  spending = @spending()
   deal: Deal? = match move {
     :offer(offer) => @board.make_offer(leader, offer)
     :pass => none
   }
 
-  @turns_taken += 1
-  if @turns_taken % leader_count != 0 { return Turn { leader, deal, drift: none } }
-  drift = @board.spend_gifts(spending)
-  if not is_last_turn { @board.begin_season() }
+  @whose_turn = leader.next()
+  if not leader.ends_season() { return Turn { leader, deal, drift: none } }
+  drift = @board.spend_gifts(@board.spending())
+  if @board.is_last_season() { @has_ended = true } else { @board.begin_season() }
   Turn { leader, deal, drift }
 }
 

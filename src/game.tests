@@ -3,7 +3,7 @@ import ./clocks { Bell }
 import ./samples { pass_until, valley_with }
 
 fn Game.pass_to_end_of(edit self, season: Int) {
-  pass_until(edit self, now => now.seasons_past() == season)
+  pass_until(edit self, now => now.board.seasons_past == season or now.is_over())
 }
 
 test "each leader moves once a season, in the same order" {

@@ -1,6 +1,5 @@
 // The rules and the commands, in the player's words.
-import ./board { pact_price }
-import ./game { season_count }
+import ./board { pact_price, season_count }
 import ./valley { pride }
 
 pub fn welcome(seed: Int) -> Text {

@@ -9,6 +9,16 @@ pub table Leader | title: Str   | mid_sentence: Str | seat: VillageId | mark: u8
 
 pub const leader_count = 3
 
+// Each season, the leaders move in the order of the table above.
+pub fn Leader.moves_after(self, other: Leader) -> Bool { Int(self) > Int(other) }
+
+// The last leader's move ends the season. The claims name the Squire outright, to check this.
+pub fn Leader.ends_season(self) -> Bool { Int(self) == leader_count - 1 }
+
+pub fn Leader.next(self) -> Leader {
+  Leader.all[if @ends_season() { 0 } else { Int(self) + 1 }]
+}
+
 // How a table names the leader, with the mark that their bloc has on the map.
 pub fn Leader.label(self) -> Text { "{Char(@mark)} {@title}" }
 

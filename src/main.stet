@@ -47,9 +47,9 @@ fn player_turn(edit game: Game, edit input: io.Reader) -> Turn? {
 
         say([story.pact(game.board.land, game.leader(), village)])
       }
-      :preview(offer) => say(views.preview(game.board, game.spending(), offer))
+      :preview(offer) => say(views.preview(game.board, game.board.spending(), offer))
       :look(village) => say(views.accounts(game.board, village))
-      :danger => say([views.danger_table(game.board, game.spending())])
+      :danger => say([views.danger_table(game.board, game.board.spending())])
       :map => say(views.situation(game.board))
       :help => say([help.rules()])
       :quit => return none

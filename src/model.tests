@@ -105,7 +105,7 @@ test "the turns tell the whole story of a game, and no seat is lost" (
   var game = Game.new(land), bells = copy game.board.clocks.bells[..], next = 0
   var pacts_signed = Map<(Int, Leader), Int>()
   while not game.is_over() {
-    season = game.seasons_past()
+    season = game.board.seasons_past
     for village in tries.get(next)?.signs_before else [0, 0, 0] {
       edit signed = pacts_signed.get_or_insert((season, game.leader()), 0)
       expected = model_pact_refusal(bells, game.leader().seat, village, signed)

@@ -1,10 +1,9 @@
 // How a computer leader chooses a pact and a move. It looks for tipping points by trying each offer
 // that it can afford on a copy of the board, and watching who follows.
-import ./board { Board, Offer, would_be_taken }
+import ./board { Board, Offer, season_count, would_be_taken }
 import ./danger
 import ./game {
   Game, Move, is_allowed, is_sole_winner, is_winner, last_pact_changes_no_score, reason_not_to_sign,
-  season_count,
 }
 import ./leaders { Leader }
 import ./valley { VillageId, village_count }
@@ -28,15 +27,15 @@ pub fn choose_pact(game: Game) -> VillageId? {
   claim if result is some(village) {
     reason_not_to_sign(game, village) is none
       and not game.is_last_turn()
-      and any threat in danger.threats(game.board, game.leader(), game.spending()) {
+      and any threat in danger.threats(game.board, game.leader(), game.board.spending()) {
         threat.offer.village == village
           and threat.loss >= 4
-          and if game.is_last_season() { Int(threat.rival) > Int(game.leader()) }
+          and if game.board.is_last_season() { Int(threat.rival) > Int(game.leader()) }
       }
   }
 
   leader = game.leader()
-  threats = danger.threats(game.board, leader, game.spending())
+  threats = danger.threats(game.board, leader, game.board.spending())
   threat = try threats.first_where(each => {
     game.moves_again(each.rival)
       and game.board.is_in_bloc(leader, each.offer.village)
@@ -89,7 +88,7 @@ pub fn choose_move(game: Game) -> Move {
 
   // Nor does he ever pay to end such a season with fewer households than a pass would have left
   // him.
-  claim if game.leader() == :squire and not game.is_last_season() {
+  claim if game.leader() == :squire and not game.board.is_last_season() {
     if game.after(result) returns dealt and game.after(:pass) returns passed {
       dealt.board.households(:squire) >= passed.board.households(:squire)
     }
@@ -219,7 +218,7 @@ fn most_promising(game: Game) -> Move {
   claim if result is :offer(offer) { not is_wasted(game, offer) }
 
   leader = game.leader()
-  seasons_to_come = season_count - 1 - game.seasons_past()
+  seasons_to_come = season_count - 1 - game.board.seasons_past
   var best = Move.pass, best_value = outlook(game.board, leader)
   for offer in affordable_offers(game) {
     board = game.board.after(leader, offer)
@@ -238,10 +237,11 @@ fn most_promising(game: Game) -> Move {
 // The Squire's move ends the season, so he can see whether a deal would leave every village as a
 // pass would, or leave him fewer households. His last move is judged by how the game ends.
 fn is_wasted(game: Game, offer: Offer) -> Bool {
-  if game.leader() != :squire or game.is_last_season() { return false }
+  if not game.leader().ends_season() or game.board.is_last_season() { return false }
   dealt = game.after(:offer(offer)).board
   passed = game.after(:pass).board
-  dealt.clocks == passed.clocks or dealt.households(:squire) < passed.households(:squire)
+  dealt.clocks == passed.clocks
+    or dealt.households(game.leader()) < passed.households(game.leader())
 }
 
 // The cheapest offers that each neighbor would take. In the last season there's nothing to save
@@ -268,7 +268,7 @@ fn affordable_offers(game: Game) -> List<Offer> {
     for has_right in [false, true] {
       price = game.board.price(leader, village, has_right)
       if price > purse.coins or (has_right and purse.rights == 0) { continue }
-      coins = if game.is_last_season() { purse.coins } else { price }
+      coins = if game.board.is_last_season() { purse.coins } else { price }
       offers.push(Offer { village, coins, has_right })
     }
   }

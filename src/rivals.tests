@@ -57,7 +57,7 @@ test "a leader will spend their last coin" {
 
 test "in the last season, a leader offers the whole purse" {
   var game = game_with([(2, 1, 6)], large: [])
-  pass_until(edit game, now => now.is_last_season())
+  pass_until(edit game, now => now.board.is_last_season())
   expect choose_move(game) == :offer(Offer { village: 1, coins: 10 + 5 * 6 })
 }
 
@@ -98,17 +98,17 @@ test "a leader signs in the last season, but not on the last turn" {
 
   var earlier = abbess_with([4, 1], [(12, 17, 6)])
   for _ in 0..4 * 3 { _ = earlier.play(:pass) }
-  expect earlier.is_last_season() and choose_pact(earlier) == 12
+  expect earlier.board.is_last_season() and choose_pact(earlier) == 12
 }
 
 test "the Abbess signs against both rivals, but in the last season just the Squire" (seed: Int) {
   var game = Game.new(survey.new_valley(seed))
   while not game.is_over() {
     // From the fifth season, the player saves up, and so has the coins to be a threat.
-    if game.leader() == :player and game.seasons_past() >= 4 { _ = game.play(:pass) }
+    if game.leader() == :player and game.board.seasons_past >= 4 { _ = game.play(:pass) }
     if game.leader() == :abbess {
-      rows = danger.threats(game.board, :abbess, game.spending())
-        .filter(row => row.rival == :squire or game.seasons_past() < 5)
+      rows = danger.threats(game.board, :abbess, game.board.spending())
+        .filter(row => row.rival == :squire or game.board.seasons_past < 5)
         .filter(row => row.loss >= 4 and game.board.is_in_bloc(:abbess, row.offer.village))
       expect choose_pact(game) == rows.first()?.offer.village
     }

@@ -1,5 +1,5 @@
 // Valleys that are small enough to work out by hand, and boards and games that play has led to.
-import ./board { Board, Offer }
+import ./board { Board, Offer, add_income }
 import ./game { Game }
 import ./leaders { Leader, seated_at }
 import ./rivals
@@ -33,7 +33,7 @@ pub data WildOffer {
 pub fn board_after(seed: Int, offers: [WildOffer]) -> Board {
   var board = Board.new(survey.new_valley(seed))
   for WildOffer { leader, village, coins, has_right, signs_after } in offers {
-    board.begin_season()
+    add_income(edit board)
     _ = board.make_offer(leader, Offer { village, coins, has_right }) catch _ { continue }
     if signs_after
         and board.pact_obstacle(leader, village) is none

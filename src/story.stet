@@ -1,8 +1,8 @@
 // Tells what happened: each turn, and how the game ended.
 import unicode
-import ./board { Board, Deal, Offer, income, pact_price }
+import ./board { Board, Deal, Offer, income, pact_price, season_count }
 import ./clocks { Switch }
-import ./game { Game, Turn, is_sole_winner, season_count }
+import ./game { Game, Turn, is_sole_winner }
 import ./leaders { Leader, seated_at }
 import ./map
 import ./valley { Standard, Valley, VillageId, village_count }
@@ -12,7 +12,7 @@ const seasons: [Str; season_count] = [
 ]
 
 pub fn season_heading(game: Game) -> Text {
-  past = game.seasons_past()
+  past = game.board.seasons_past
   "=== {seasons[past]}, season {past + 1} of {season_count} ==="
 }
 

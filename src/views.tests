@@ -1,3 +1,4 @@
+import ./board { add_income }
 import ./samples { WildOffer, board_after, pass_until, played_until, valley_with }
 
 // Village 3 costs 4 coins, and tips village 4, which then helps to hold it.
@@ -97,7 +98,7 @@ test "a preview's figure without gifts counts a village that a market right woul
 }
 
 test "a preview tells what the offer then does, and what's left if the railway comes" (seed: Int) {
-  game = played_until(seed, now => now.is_last_season())
+  game = played_until(seed, now => now.board.is_last_season())
   has_pact = each(false, true)
   coins = game.board.purse(:player).coins - if has_pact { 3 } else { 0 }
   for village in game.board.neighbors(:player) {
@@ -142,7 +143,7 @@ test "a refusal says why" {
 // Whether the village takes the offer, once the player has saved up for it.
 fn is_taken_after_saving(board: Board, offer: Offer) -> Bool {
   var richer = copy board
-  while richer.purse(:player).coins < offer.coins { richer.begin_season() }
+  while richer.purse(:player).coins < offer.coins { add_income(edit richer) }
   _ = richer.make_offer(:player, offer) catch _ { return false }
   true
 }

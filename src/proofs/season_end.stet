@@ -6,12 +6,13 @@ part of game
 // the board after his deal, if he makes one.
 pub proof fn season_ends_as_foreseen(game: Game, move: Move, dealt: Board, leader: Leader) {
   require game.leader() == :squire, is_dealt(game, move, dealt)
-  claim if game.after(move) returns real and dealt.once_spent(game.spending()) returns foreseen {
+  claim if game.after(move) returns real
+      and dealt.once_spent(game.board.spending()) returns foreseen {
     real.board.households(leader) == foreseen.households(leader)
   }
 
-  if game.after(move) returns real and dealt.once_spent(game.spending()) returns foreseen {
-    spent = after_spending(dealt.clocks.bells, game.spending())
+  if game.after(move) returns real and dealt.once_spent(game.board.spending()) returns foreseen {
+    spent = after_spending(dealt.clocks.bells, game.board.spending())
     prove every turn: Turn {
       if turn.leader == :squire
           and tells_of_move(game.board, move, turn)

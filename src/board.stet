@@ -384,14 +384,8 @@ pub fn Board.sign(edit self, leader: Leader, village: VillageId) {
   @clocks.sign(village, pact_price)
 }
 
-// How much of each gift is spent as this season ends. If gifts outlasted the game, whoever moved
-// last could simply buy it.
-pub fn Board.spending(self) -> Spending {
-  if @is_last_season() { :all_of_it } else { :half }
-}
-
 // The villages spend their gifts, and reconsider without what they've spent.
-pub fn Board.spend_gifts(edit self, spending: Spending) -> List<Switch> {
+fn Board.spend_gifts(edit self, spending: Spending) -> List<Switch> {
   claim terminates
   claim @land == old @land and @purses == old @purses and @signers == old @signers
   claim @seasons_past == old @seasons_past
@@ -406,6 +400,12 @@ pub fn Board.spend_gifts(edit self, spending: Spending) -> List<Switch> {
 
   @clocks.spend_gifts(spending)
   @clocks.settle(@land)
+}
+
+// The villages spend half of each gift, and in the last season all of it. If gifts outlasted the
+// game, whoever moved last could simply buy it. Returns the switches that follow.
+pub fn Board.end_season(edit self) -> List<Switch> {
+  @spend_gifts(if @is_last_season() { :all_of_it } else { :half })
 }
 
 // Each leader gets their income, and may sign a pact again.
@@ -423,17 +423,19 @@ pub fn Board.begin_season(edit self) {
   @signers = [false; leader_count]
 }
 
-// How things would stand if the villages spent their gifts now, as they do when a season ends.
-pub fn Board.once_spent(self, spending: Spending) -> Board {
+// How things would stand if this season ended now.
+pub fn Board.at_season_end(self) -> Board {
   claim result.land == @land and result.purses == @purses
 
-  spec spent = after_spending(@clocks.bells, spending)
+  // Half of each gift is gone, or all of it in the last season, and the villages have freely
+  // reconsidered.
+  spec spent = after_spending(@clocks.bells, if @is_last_season() { :all_of_it } else { :half })
   claim any drift: [Switch] {
     are_free_choices(@land, spent, drift) and result.clocks.bells[..] == replayed(spent, drift)
   }
 
   var board = copy self
-  _ = board.spend_gifts(spending)
+  _ = board.end_season()
   board
 }
 
@@ -448,5 +450,7 @@ pub fn Board.without_gifts(self) -> Board {
     are_free_choices(@land, spent, drift) and result.clocks.bells[..] == replayed(spent, drift)
   }
 
-  @once_spent(:all_of_it)
+  var board = copy self
+  _ = board.spend_gifts(:all_of_it)
+  board
 }

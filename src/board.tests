@@ -6,6 +6,8 @@ pub fn add_income(edit board: Board) {
   board.begin_season()
 }
 
+pub fn in_last_season(board: Board) -> Board { Board { ..board, seasons_past: season_count - 1 } }
+
 // The player's seat is village 2. Village 3 would lose 3 on its time, and 4 and 5 are near to
 // tipping.
 fn sample() -> Board {

@@ -1,6 +1,5 @@
 // Where a bloc is weak: the offers that its rivals could make now, and what each would cost it.
 import ./board { Board, Offer, would_be_taken }
-import ./clocks { Spending }
 import ./game { Game, season_ends_as_foreseen }
 import ./leaders { Leader }
 import ./valley { VillageId, village_count }
@@ -26,20 +25,20 @@ spec fn fewer_households(leader: Leader, before: Board, after: Board) -> Int {
 
 // A loss is counted once the villages have settled. For the Squire, it's the greater of that and
 // how many fewer households there'd be after the season's end than if he passed.
-spec fn true_loss(board: Board, leader: Leader, spending: Spending, threat: Threat) -> Int {
+spec fn true_loss(board: Board, leader: Leader, threat: Threat) -> Int {
   dealt = board.after(threat.rival, threat.offer)
   if threat.rival != :squire { return fewer_households(leader, board, dealt) }
   max(
     fewer_households(leader, board, dealt),
-    fewer_households(leader, board.once_spent(spending), dealt.once_spent(spending)),
+    fewer_households(leader, board.at_season_end(), dealt.at_season_end()),
   )
 }
 
-spec fn is_threat(board: Board, leader: Leader, spending: Spending, threat: Threat) -> Bool {
+spec fn is_threat(board: Board, leader: Leader, threat: Threat) -> Bool {
   threat.rival != leader
     and is_plainest(board, threat.rival, threat.offer)
     and threat.loss > 0
-    and threat.loss == true_loss(board, leader, spending, threat)
+    and threat.loss == true_loss(board, leader, threat)
 }
 
 // The greatest loss comes first, then the first village in the alphabet, then the rival who moves
@@ -48,13 +47,11 @@ spec fn rank(threat: Threat) -> (Int, Int, Int) {
   (-threat.loss, threat.offer.village, Int(threat.rival))
 }
 
-// `spending` is how much of each gift this season's end will take.
-// proofs/no_hidden_loss.stet holds the Squire's rows to what the game really does as he moves.
-pub fn threats(board: Board, leader: Leader, spending: Spending) -> List<Threat> {
+// The greatest loss comes first. The Squire's rows count the end of the board's own season.
+// proofs/no_hidden_loss.stet holds them to what the game really does as he moves.
+pub fn threats(board: Board, leader: Leader) -> List<Threat> {
   // Each is an offer that the rival could really make, with its real loss, and none is missing.
-  claim every threat: Threat {
-    result.has(threat) == is_threat(board, leader, spending, threat)
-  }
+  claim every threat: Threat { result.has(threat) == is_threat(board, leader, threat) }
 
   claim every at in 1..result.size { rank(result[at - 1]) <= rank(result[at]) }
 
@@ -64,46 +61,40 @@ pub fn threats(board: Board, leader: Leader, spending: Spending) -> List<Threat>
       // The threats so far are those to earlier villages, and from earlier rivals to this one.
       invariant every threat: Threat {
         found.has(threat)
-          == (is_threat(board, leader, spending, threat)
+          == (is_threat(board, leader, threat)
             and (threat.offer.village, Int(threat.rival)) < (village, at))
       }
 
-      if threat_from(board, leader, spending, rival, village) is some(threat) { found.push(threat) }
+      if threat_from(board, leader, rival, village) is some(threat) { found.push(threat) }
     }
   }
 
   found.sorted_by(threat => (-threat.loss, threat.offer.village, Int(threat.rival)))
 }
 
-fn threat_from(
-  board: Board,
-  leader: Leader,
-  spending: Spending,
-  rival: Leader,
-  village: VillageId,
-) -> Threat? {
+fn threat_from(board: Board, leader: Leader, rival: Leader, village: VillageId) -> Threat? {
   claim every threat: Threat {
     (result == threat)
       == (threat.rival == rival
         and threat.offer.village == village
-        and is_threat(board, leader, spending, threat))
+        and is_threat(board, leader, threat))
   }
 
   if rival == leader { return none }
   offer = try plainest_offer(board, rival, village)
-  loss = loss_from(board, leader, spending, rival, offer)
+  loss = loss_from(board, leader, rival, offer)
   if loss > 0 { Threat { rival, offer, loss } } else { none }
 }
 
-// The Squire's move ends the season, so his offer may cost more than it does at once.
-fn loss_from(board: Board, leader: Leader, spending: Spending, rival: Leader, offer: Offer) -> Int {
+// An offer that ends the season, as the Squire's does, may cost more than it does at once.
+fn loss_from(board: Board, leader: Leader, rival: Leader, offer: Offer) -> Int {
   proved require would_be_taken(board, rival, offer)
 
   dealt = board.after(rival, offer)
   at_once = board.households(leader) - dealt.households(leader)
   if not rival.ends_season() { return at_once }
-  passed = board.once_spent(spending)
-  max(at_once, passed.households(leader) - dealt.once_spent(spending).households(leader))
+  passed = board.at_season_end()
+  max(at_once, passed.households(leader) - dealt.at_season_end().households(leader))
 }
 
 // The village's price, if the rival can pay it, with a market right only if coins alone won't do.

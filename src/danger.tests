@@ -1,3 +1,4 @@
+import ./board { in_last_season }
 import ./samples { WildOffer, board_after, pass_until, play_as_computer, valley_with }
 import ./survey
 import ./valley { Trade }
@@ -9,14 +10,14 @@ fn sample(more_roads: [(VillageId, VillageId, Trade)]) -> Board {
 }
 
 test "a bloc that no rival has a road to is in no danger" {
-  expect threats(sample([]), :player, :half) == []
+  expect threats(sample([]), :player) == []
 }
 
 test "a loss counts the villages that would follow, and the greatest comes first" {
   var board = sample([(3, 14, 1), (4, 14, 6), (4, 17, 9)])
   board.begin_season()
   board.begin_season()
-  expect threats(board, :player, :half) == [
+  expect threats(board, :player) == [
     Threat { rival: :abbess, offer: Offer { village: 3, coins: 21 }, loss: 2 },
     Threat { rival: :abbess, offer: Offer { village: 4, coins: 11 }, loss: 1 },
     Threat { rival: :squire, offer: Offer { village: 4, coins: 11 }, loss: 1 },
@@ -25,7 +26,7 @@ test "a loss counts the villages that would follow, and the greatest comes first
 
 // The offers that threaten the player, if village 4 has this much trade with the Abbess's seat.
 fn offers_with_trade(trade: Trade) -> List<Offer> {
-  threats(sample([(4, 14, trade)]), :player, :half).map(threat => threat.offer)
+  threats(sample([(4, 14, trade)]), :player).map(threat => threat.offer)
 }
 
 test "a rival adds a market right only if their coins won't do, and may spend the last of them" {
@@ -51,11 +52,12 @@ fn bid_up(edit board: Board, rival: Leader, village: VillageId) -> Offer? {
 test "the threats are what the rivals' real offers would cost" (
   seed: Int,
   offers: List<WildOffer>,
-  spending: Spending,
+  is_last_season: Bool,
 ) {
-  board = board_after(seed, offers)
+  early = board_after(seed, offers)
+  board = if is_last_season { in_last_season(early) } else { early }
   var passed = copy board
-  _ = passed.spend_gifts(spending)
+  _ = passed.end_season()
   for leader in Leader.all {
     var expected = List<Threat>()
     for rival in Leader.all.filter(other => other != leader) {
@@ -64,7 +66,7 @@ test "the threats are what the rivals' real offers would cost" (
         offer = bid_up(edit after, rival, village) else continue
         var loss = board.households(leader) - after.households(leader)
         if rival == :squire {
-          _ = after.spend_gifts(spending)
+          _ = after.end_season()
           loss = max(loss, passed.households(leader) - after.households(leader))
         }
 
@@ -75,7 +77,7 @@ test "the threats are what the rivals' real offers would cost" (
     expected.sort_by(threat => Int(threat.rival))
     expected.sort_by(threat => board.land.villages[threat.offer.village].name[..])
     expected.sort_by(threat => -threat.loss)
-    expect threats(board, leader, spending) == expected
+    expect threats(board, leader) == expected
   }
 }
 
@@ -86,8 +88,7 @@ test "a Squire's row has the greater of its loss at once and at the season's rea
     var waited = copy game
     pass_until(edit waited, now => now.leader() == :squire)
     leader = game.leader()
-    rows =
-      threats(game.board, leader, game.board.spending()).filter(threat => threat.rival == :squire)
+    rows = threats(game.board, leader).filter(threat => threat.rival == :squire)
     for village in 0..village_count {
       var bought = copy game.board
       offer = bid_up(edit bought, :squire, village) else continue

@@ -177,7 +177,7 @@ pub fn Game.play(edit self, move: Move) -> Turn {
 
   @whose_turn = leader.next()
   if not leader.ends_season() { return Turn { leader, deal, drift: none } }
-  drift = @board.spend_gifts(@board.spending())
+  drift = @board.end_season()
   if @board.is_last_season() { @has_ended = true } else { @board.begin_season() }
   Turn { leader, deal, drift }
 }

@@ -47,9 +47,9 @@ fn player_turn(edit game: Game, edit input: io.Reader) -> Turn? {
 
         say([story.pact(game.board.land, game.leader(), village)])
       }
-      :preview(offer) => say(views.preview(game.board, game.board.spending(), offer))
+      :preview(offer) => say(views.preview(game.board, offer))
       :look(village) => say(views.accounts(game.board, village))
-      :danger => say([views.danger_table(game.board, game.board.spending())])
+      :danger => say([views.danger_table(game.board)])
       :map => say(views.situation(game.board))
       :help => say([help.rules()])
       :quit => return none

@@ -72,7 +72,7 @@ test "map, look, try and a refusal all answer about the game as it stands" with 
   (command, answer) = each(
     ("map", views.situation(game.board).join("\n")),
     ("look garth", views.accounts(game.board, 6).join("\n")),
-    ("try marden 2", views.preview(game.board, :half, Offer { village: 12, coins: 2 }).join("\n")),
+    ("try marden 2", views.preview(game.board, Offer { village: 12, coins: 2 }).join("\n")),
     ("offer garth", "Garth already keeps your time."),
     ("help", help.rules()),
   )

@@ -27,7 +27,7 @@ pub fn choose_pact(game: Game) -> VillageId? {
   claim if result is some(village) {
     reason_not_to_sign(game, village) is none
       and not game.is_last_turn()
-      and any threat in danger.threats(game.board, game.leader(), game.board.spending()) {
+      and any threat in danger.threats(game.board, game.leader()) {
         threat.offer.village == village
           and threat.loss >= 4
           and if game.board.is_last_season() { Int(threat.rival) > Int(game.leader()) }
@@ -35,7 +35,7 @@ pub fn choose_pact(game: Game) -> VillageId? {
   }
 
   leader = game.leader()
-  threats = danger.threats(game.board, leader, game.board.spending())
+  threats = danger.threats(game.board, leader)
   threat = try threats.first_where(each => {
     game.moves_again(each.rival)
       and game.board.is_in_bloc(leader, each.offer.village)

@@ -90,7 +90,7 @@ test "a leader signs the village whose loss would cost the most, with those that
 
 test "a leader signs in the last season, but not on the last turn" {
   game = played_until(1, now => now.is_last_turn(), player_passes: true)
-  expect danger.threats(game.board, :squire, :all_of_it).any(threat => {
+  expect danger.threats(game.board, :squire).any(threat => {
     threat.loss >= 4 and game.board.is_in_bloc(:squire, threat.offer.village)
   })
 
@@ -107,7 +107,7 @@ test "the Abbess signs against both rivals, but in the last season just the Squi
     // From the fifth season, the player saves up, and so has the coins to be a threat.
     if game.leader() == :player and game.board.seasons_past >= 4 { _ = game.play(:pass) }
     if game.leader() == :abbess {
-      rows = danger.threats(game.board, :abbess, game.board.spending())
+      rows = danger.threats(game.board, :abbess)
         .filter(row => row.rival == :squire or game.board.seasons_past < 5)
         .filter(row => row.loss >= 4 and game.board.is_in_bloc(:abbess, row.offer.village))
       expect choose_pact(game) == rows.first()?.offer.village

@@ -1,7 +1,7 @@
 // What the player is shown to help them choose a move.
 import unicode
 import ./board { Board, Offer, PactRefusal, Refusal, pact_price, would_be_taken }
-import ./clocks { Bell, Spending }
+import ./clocks { Bell }
 import ./danger
 import ./leaders { Leader, seated_at }
 import ./map
@@ -59,17 +59,17 @@ fn neighbors_table(board: Board) -> Text {
   unicode.format_table(rows, [:left, :left, :right, :right, :right]).trim_end()
 }
 
-pub fn danger_table(board: Board, spending: Spending) -> Text {
+pub fn danger_table(board: Board) -> Text {
   // There's a table if there's any threat. Below its heading, it has a row for each, and no other.
-  claim (unicode.format_table called) == (danger.threats(board, :player, spending).size > 0)
+  claim (unicode.format_table called) == (danger.threats(board, :player).size > 0)
   claim before unicode.format_table(rows, _) {
-    rows.size == danger.threats(board, :player, spending).size + 1
-      and every at, threat in danger.threats(board, :player, spending) {
+    rows.size == danger.threats(board, :player).size + 1
+      and every at, threat in danger.threats(board, :player) {
         rows[at + 1].get(1) == board.land.villages[threat.offer.village].name
       }
   }
 
-  threats = danger.threats(board, :player, spending)
+  threats = danger.threats(board, :player)
   if threats.is_empty() { return "No rival offer could cost you a household now." }
   var rows: List<List<Text>> = [["Rival", "Village", "Payment", "You'd lose"]]
   for threat in threats {
@@ -123,7 +123,7 @@ fn account_row(board: Board, village: VillageId, verb: Str, bell: Bell) -> List<
 }
 
 // What would come of the player's offer, tried on a copy of the board.
-pub fn preview(board: Board, spending: Spending, offer: Offer) -> List<Text> {
+pub fn preview(board: Board, offer: Offer) -> List<Text> {
   // If the offer would be accepted and leave its village without the pact that it asks for, the
   // player is told so, just before the two lines of figures.
   claim if offer.has_pact
@@ -144,12 +144,12 @@ pub fn preview(board: Board, spending: Spending, offer: Offer) -> List<Text> {
   }
 
   lines.push("You'd have {after.households(:player)} households, or {lasting} without gifts.")
-  lines.push(worst_danger(after, spending))
+  lines.push(worst_danger(after))
   lines
 }
 
-fn worst_danger(board: Board, spending: Spending) -> Text {
-  threats = danger.threats(board, :player, spending)
+fn worst_danger(board: Board) -> Text {
+  threats = danger.threats(board, :player)
   worst = threats.first() else return "Then no rival offer could cost you any."
   "Then one rival offer could cost you {worst.loss}."
 }

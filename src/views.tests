@@ -32,7 +32,7 @@ test "the neighbors' table shows a rival's time, and no price with a right once 
   _ = board.make_offer(:player, Offer { village: 1, has_right: true })
   expect neighbors_table(board).lines()
     == ["Neighbor  Keeps     Households  Price", "V12       V14 time           5     16"]
-  expect preview(board, :half, Offer { village: 12, has_right: true })
+  expect preview(board, Offer { village: 12, has_right: true })
     == ["You have no market right left to give."]
 }
 
@@ -60,7 +60,7 @@ test "a village's accounts add up to its benefit on each time in reach" {
 }
 
 test "a preview shows who would follow" {
-  expect preview(sample(), :half, Offer { village: 3, coins: 4 }) == [
+  expect preview(sample(), Offer { village: 3, coins: 4 }) == [
     "If you paid V3 4 coins:",
     "  V3 turns from its own noon to V2 time (benefit 0 -> 1).",
     "  V4 tips from its own noon to V2 time (benefit 0 -> 1).",
@@ -72,8 +72,8 @@ test "a preview shows who would follow" {
 test "a preview names the pact first, and its last line counts it" {
   board = Board.new(valley_with([(2, 13, 9), (13, 14, 1)]))
   offer = Offer { village: 13, coins: 4, has_right: true }
-  expect preview(board, :half, offer).last() == "Then one rival offer could cost you 1."
-  expect preview(board, :half, Offer { ..offer, has_pact: true }) == [
+  expect preview(board, offer).last() == "Then one rival offer could cost you 1."
+  expect preview(board, Offer { ..offer, has_pact: true }) == [
     "If you paid V13 4 coins and a market right, and 3 coins for a pact:",
     "  V13 turns from its own noon to V2 time (benefit 0 -> 1).",
     "You'd have 2 households, or 1 without gifts.",
@@ -83,13 +83,13 @@ test "a preview names the pact first, and its last line counts it" {
 
 test "a preview's figure without gifts leaves out every village that only coins would hold" {
   // Village 1 would stay for half of this gift, but not for none of it.
-  expect preview(sample(), :half, Offer { village: 1, coins: 10 })[2]
+  expect preview(sample(), Offer { village: 1, coins: 10 })[2]
     == "You'd have 2 households, or 1 without gifts."
 }
 
 test "a preview's figure without gifts counts a village that a market right would hold" {
   board = Board.new(valley_with([(2, 3, 3)]))
-  expect preview(board, :half, Offer { village: 3, has_right: true }) == [
+  expect preview(board, Offer { village: 3, has_right: true }) == [
     "If you paid V3 a market right:",
     "  V3 turns from its own noon to V2 time (benefit 0 -> 1).",
     "You'd have 2 households, or 2 without gifts.",
@@ -107,7 +107,7 @@ test "a preview tells what the offer then does, and what's left if the railway c
     turn = played.play(:offer(offer)) catch _ { continue }
     told = story.turn(played, turn).filter(line => line.starts_with("  "))
     at_once = played.board.households(:player)
-    warning: Text = if danger_table(played.board, :all_of_it).lines().get(1) is some(top_row) {
+    warning: Text = if danger_table(played.board).lines().get(1) is some(top_row) {
       "Then one rival offer could cost you {top_row.words().last() else panic("an empty row")}."
     } else {
       "Then no rival offer could cost you any."
@@ -115,7 +115,7 @@ test "a preview tells what the offer then does, and what's left if the railway c
 
     pass_until(edit played, now => now.is_over())
     last = played.board.households(:player)
-    expect preview(game.board, :all_of_it, offer)[1..]
+    expect preview(game.board, offer)[1..]
       == told + ["You'd have {at_once} households, or {last} without gifts.", warning]
   }
 }
@@ -137,7 +137,7 @@ test "a refusal says why" {
       "V1 would be no better off. It wants 2 coins and a market right.",
     ),
   )
-  expect preview(sample(), :half, offer) == [reason]
+  expect preview(sample(), offer) == [reason]
 }
 
 // Whether the village takes the offer, once the player has saved up for it.
@@ -158,7 +158,7 @@ test "every figure that a refusal quotes is worth saving up for" (
     for has_right in [false, true] {
       for coins in [0, purse + 1, purse + 9] {
         offer = Offer { village, coins, has_right }
-        told = preview(board, :half, offer)[0]
+        told = preview(board, offer)[0]
         if (told.cut_text("That takes ").1 else told.cut_text("It wants ").1) is some(terms) {
           quoted =
             terms.cut(' ').0.replace(",", "").to_int() else panic("this quotes no coins: {told}")

@@ -7,8 +7,8 @@ pub proof fn no_loss_to_the_squire_is_hidden(game: Game, leader: Leader, offer: 
   require game.leader() == :squire, leader != :squire, is_plainest(game.board, :squire, offer)
   claim if game.after(:offer(offer)) returns dealt
       and game.after(:pass) returns passed
-      and loss_from(game.board, leader, game.board.spending(), :squire, offer) returns _
-      and threats(game.board, leader, game.board.spending()) returns rows {
+      and loss_from(game.board, leader, :squire, offer) returns _
+      and threats(game.board, leader) returns rows {
     lost = passed.board.households(leader) - dealt.board.households(leader)
     if lost > 0 {
       any row in rows {
@@ -17,8 +17,8 @@ pub proof fn no_loss_to_the_squire_is_hidden(game: Game, leader: Leader, offer: 
     }
   }
 
-  if loss_from(game.board, leader, game.board.spending(), :squire, offer) returns loss
-      and threats(game.board, leader, game.board.spending()) returns rows {
+  if loss_from(game.board, leader, :squire, offer) returns loss
+      and threats(game.board, leader) returns rows {
     season_ends_as_foreseen(game, :pass, game.board, leader)
     season_ends_as_foreseen(game, :offer(offer), game.board.after(:squire, offer), leader)
     prove if loss > 0 { rows.has(Threat { rival: :squire, offer, loss }) }

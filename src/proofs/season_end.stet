@@ -2,17 +2,16 @@
 // have only one outcome, so the copy ends as the game does.
 part of game
 
-// The Squire's move ends the season with the same scores as spending the gifts on `dealt`, which is
-// the board after his deal, if he makes one.
+// The Squire's move ends the season with the same scores as ending it on `dealt`, which is the
+// board after his deal, if he makes one.
 pub proof fn season_ends_as_foreseen(game: Game, move: Move, dealt: Board, leader: Leader) {
   require game.leader() == :squire, is_dealt(game, move, dealt)
-  claim if game.after(move) returns real
-      and dealt.once_spent(game.board.spending()) returns foreseen {
+  claim if game.after(move) returns real and dealt.at_season_end() returns foreseen {
     real.board.households(leader) == foreseen.households(leader)
   }
 
-  if game.after(move) returns real and dealt.once_spent(game.board.spending()) returns foreseen {
-    spent = after_spending(dealt.clocks.bells, game.board.spending())
+  if game.after(move) returns real and dealt.at_season_end() returns foreseen {
+    spent = after_spending(dealt.clocks.bells, if real.is_over() { :all_of_it } else { :half })
     prove every turn: Turn {
       if turn.leader == :squire
           and tells_of_move(game.board, move, turn)
@@ -39,11 +38,14 @@ pub proof fn season_ends_as_foreseen(game: Game, move: Move, dealt: Board, leade
 
 pub spec fn is_dealt(game: Game, move: Move, dealt: Board) -> Bool {
   :offer(offer) = move else return dealt == game.board
-  dealt.land == game.board.land and not offer.has_pact and any deal: Deal {
-    deal.offer == offer
-      and is_true_deal(game.board.land, game.board.clocks.bells, game.leader(), deal)
-      and dealt.clocks.bells[..] == after_deal(game.board.clocks.bells, deal)
-  }
+  dealt.land == game.board.land
+    and dealt.seasons_past == game.board.seasons_past
+    and not offer.has_pact
+    and any deal: Deal {
+      deal.offer == offer
+        and is_true_deal(game.board.land, game.board.clocks.bells, game.leader(), deal)
+        and dealt.clocks.bells[..] == after_deal(game.board.clocks.bells, deal)
+    }
 }
 
 proof fn deal_is_foreseen(game: Game, move: Move, dealt: Board, turn: Turn) {

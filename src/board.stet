@@ -165,6 +165,27 @@ pub fn Board.price(self, leader: Leader, village: VillageId, has_right: Bool) ->
   max(now - unpaid + 1, 0)
 }
 
+// The offer at the village's price, with or without a market right, if the leader may bargain with
+// it and can afford that. It asks for no pact.
+pub fn Board.cheapest_offer(self, leader: Leader, village: VillageId, has_right: Bool) -> Offer? {
+  claim if result is some(offer) {
+    offer == Offer { village, coins: @price(leader, village, has_right), has_right }
+  }
+
+  // On these terms, an offer is taken exactly when it's for that price or more, up to the purse.
+  claim every coins: Size {
+    would_be_taken(self, leader, Offer { village, coins, has_right })
+      == (result is some(offer) and offer.coins <= coins <= @purse(leader).coins)
+  }
+
+  claim if result is some(offer) { would_be_taken(self, leader, offer) }
+
+  purse = @purse(leader)
+  if (has_right and purse.rights == 0) or @obstacle(leader, village) is not none { return none }
+  coins = @price(leader, village, has_right)
+  if coins <= purse.coins { Offer { village, coins, has_right } } else { none }
+}
+
 // What the village would ring and hold if it took the offer.
 pub fn bell_for(leader: Leader, offer: Offer) -> Bell {
   // This repeats the code on purpose. The claims that a village gets the whole offer call bell_for

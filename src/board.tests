@@ -47,6 +47,19 @@ test "the price is one more than would leave the village even" {
   expect board.make_offer(:player, Offer { village: 3, has_right: true }).accepted.after == 1
 }
 
+test "the cheapest offer is at the price, and only to a neighbor that the leader can afford" {
+  var board = Board.new(valley_with([(2, 0, 4), (2, 1, 4), (2, 7, 1), (2, 8, 1)]))
+  expect board.cheapest_offer(:player, 7, false) == Offer { village: 7, coins: 10 }
+  expect board.cheapest_offer(:player, 8, false) is none
+  expect board.cheapest_offer(:player, 8, true) == Offer { village: 8, coins: 7, has_right: true }
+  expect board.cheapest_offer(:player, 3, true) is none
+  for village in 0..2 {
+    _ = board.make_offer(:player, Offer { village, has_right: true })
+  }
+
+  expect board.cheapest_offer(:player, 8, true) is none
+}
+
 test "an offer has to be to a neighbor, and within the leader's means" {
   var board = sample()
   expect board.make_offer(:player, Offer { village: 2, coins: 9 }) fails :already_joined

@@ -108,10 +108,6 @@ fn plainest_offer(board: Board, rival: Leader, village: VillageId) -> Offer? {
     if offer.village == village and would_be_taken(board, rival, offer) { result is not none }
   }
 
-  if board.obstacle(rival, village) is not none { return none }
-  purse = board.purse(rival)
-  has_right = board.price(rival, village, false) > purse.coins
-  coins = board.price(rival, village, has_right)
-  if coins > purse.coins or (has_right and purse.rights == 0) { return none }
-  Offer { village, coins, has_right }
+  board.cheapest_offer(rival, village, has_right: false)
+    else board.cheapest_offer(rival, village, has_right: true)
 }

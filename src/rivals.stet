@@ -190,21 +190,16 @@ fn offers_to(board: Board, leader: Leader, village: VillageId, has_right: Bool) 
         and would_be_taken(board, leader, offer))
   }
 
-  purse = board.purse(leader)
   var moves = List<Move>()
-  if board.obstacle(leader, village) is not none or (has_right and purse.rights == 0) {
-    return moves
-  }
-
-  price = board.price(leader, village, has_right)
-  for coins in price..purse.coins + 1 {
+  cheapest = board.cheapest_offer(leader, village, has_right) else return moves
+  for coins in cheapest.coins..board.purse(leader).coins + 1 {
     invariant every move: Move {
       moves.has(move)
         == (move is :offer(offer)
           and offer.village == village
           and offer.has_right == has_right
           and not offer.has_pact
-          and price <= offer.coins < coins)
+          and cheapest.coins <= offer.coins < coins)
     }
 
     moves.push(:offer(Offer { village, coins, has_right }))
@@ -266,10 +261,9 @@ fn affordable_offers(game: Game) -> List<Offer> {
     }
 
     for has_right in [false, true] {
-      price = game.board.price(leader, village, has_right)
-      if price > purse.coins or (has_right and purse.rights == 0) { continue }
-      coins = if game.board.is_last_season() { purse.coins } else { price }
-      offers.push(Offer { village, coins, has_right })
+      cheapest = game.board.cheapest_offer(leader, village, has_right) else continue
+      coins = if game.board.is_last_season() { purse.coins } else { cheapest.coins }
+      offers.push(Offer { ..cheapest, coins })
     }
   }
 

@@ -13,15 +13,16 @@ import ./valley { VillageId, village_count }
 
 part rivals/pacts, rivals/judgment, rivals/last_move, proofs/last_move
 
-spec fn ends_no_worse(chosen: Board, other: Board, leader: Leader) -> Bool {
+// A win is a better outcome than a tie, and a tie than a loss. Households don't come into it.
+spec fn is_outcome_no_worse(chosen: Board, other: Board, leader: Leader) -> Bool {
   (if is_sole_winner(other, leader) { is_sole_winner(chosen, leader) })
     and (if is_winner(other, leader) { is_winner(chosen, leader) })
 }
 
-// A better result, or the same result with more households.
+// A better outcome, or the same outcome with more households.
 spec fn ends_better(chosen: Board, other: Board, leader: Leader) -> Bool {
-  ends_no_worse(chosen, other, leader)
-    and if ends_no_worse(other, chosen, leader) {
+  is_outcome_no_worse(chosen, other, leader)
+    and if is_outcome_no_worse(other, chosen, leader) {
       chosen.households(leader) > other.households(leader)
     }
 }
@@ -34,7 +35,7 @@ pub fn choose_move(game: Game) -> Move {
   claim every move: Move {
     if game.is_last_turn() and is_allowed(game, move) {
       if game.after(result) returns chosen and game.after(move) returns other {
-        ends_no_worse(chosen.board, other.board, game.leader())
+        is_outcome_no_worse(chosen.board, other.board, game.leader())
       }
     }
   }
@@ -62,8 +63,5 @@ pub fn choose_move(game: Game) -> Move {
     }
   }
 
-  promising = most_promising(game)
-  if not game.is_last_turn() { return promising }
-  best = last_move(game, promising)
-  if beats_a_pass(game, best) { best } else { :pass }
+  if game.is_last_turn() { last_move(game) } else { most_promising(game) }
 }

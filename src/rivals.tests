@@ -117,7 +117,7 @@ test "the Abbess signs against both rivals, but in the last season just the Squi
   }
 }
 
-// The Squire's result, from 2 for a win to 0 for a loss, and then his households.
+// The Squire's outcome, from 2 for a win to 0 for a loss, and then his households.
 fn squire_ending(game: Game, move: Move) -> (Int, Int) {
   over = game.after(move)
   winners = over.winners()
@@ -128,7 +128,14 @@ test "the Squire makes the last deal that he'd choose just if it ends better tha
   seed: Int,
 ) {
   game = played_until(seed, now => now.is_last_turn())
-  chosen = last_move(game, most_promising(game))
+
+  // He'd choose the most promising move, or the first with the best outcome if that's better.
+  var chosen = most_promising(game), outcome = squire_ending(game, chosen).0
+  for move in plain_moves(game) {
+    other = squire_ending(game, move).0
+    if other > outcome { (chosen, outcome) = (move, other) }
+  }
+
   is_better = squire_ending(game, chosen) > squire_ending(game, :pass)
   expect choose_move(game) == if is_better { chosen } else { :pass }
 }

@@ -2,64 +2,82 @@
 // end.
 part of rivals
 
-// The leader keeps to the promising one unless another would end better.
-fn last_move(game: Game, promising: Move) -> Move {
-  proved require game.is_last_turn() and is_allowed(game, promising)
+// A win is 1, a tie 0 and a loss -1.
+type Outcome = Int where -1 <= it <= 1
+
+// How the game ends for the leader who moves last. One ending is better than another if it has a
+// better outcome, or the same outcome and more households.
+data Ending { outcome: Outcome, households: Int }
+
+Ending is Ordered
+
+fn last_move(game: Game) -> Move {
+  proved require game.is_last_turn()
+
+  with_best_outcome(game, promising_deal_or_pass(game))
+}
+
+// A deal that gains its leader nothing could only hand the game from one rival to the other. So the
+// most promising one has to end better than a pass, if only by some households.
+fn promising_deal_or_pass(game: Game) -> Move {
+  claim is_allowed(game, result)
+  claim if result is :offer(_) { ends_better_than_a_pass(game, result) }
+
+  promising = most_promising(game)
+  if ending_after(game, promising) > ending_after(game, :pass) { promising } else { :pass }
+}
+
+// The judgment can miss a win or a tie, so every move is tried for one. The leader keeps to their
+// first choice unless another has a better outcome. More households are no reason to change.
+fn with_best_outcome(game: Game, first_choice: Move) -> Move {
+  proved require game.is_last_turn() and is_allowed(game, first_choice)
   claim is_allowed(game, result)
   claim every move: Move {
-    if is_allowed(game, move) { ends_as_well(game, result, move) }
+    if is_allowed(game, move) { has_as_good_an_outcome(game, result, move) }
   }
 
-  var best = promising
-  moves = allowed_moves(game)
-  for at, move in moves {
-    // No move that has been tried ends better than the best so far.
-    invariant every tried in moves[..at] { outcome(game, tried) <= outcome(game, best) }
+  claim result == first_choice or not has_as_good_an_outcome(game, first_choice, result)
 
-    if outcome(game, move) > outcome(game, best) { best = move }
+  var best = first_choice, best_outcome = ending_after(game, best).outcome
+  moves = plain_moves(game)
+  for at, move in moves {
+    // No move that has been tried has a better outcome than the best so far.
+    invariant best_outcome == ending_after(game, best).outcome
+    invariant every tried in moves[..at] { ending_after(game, tried).outcome <= best_outcome }
+
+    outcome = ending_after(game, move).outcome
+    if outcome > best_outcome { (best, best_outcome) = (move, outcome) }
   }
 
   // Only the moves without a pact were tried, and that's enough.
   prove every move in moves {
-    game.after(move) returns _ and ends_as_well(game, best, move)
+    game.after(move) returns _ and has_as_good_an_outcome(game, best, move)
   }
 
-  prove beats_plain_moves(game, best)
-  prove every move: Move {
-    if is_allowed(game, move) { ends_as_well(game, best, move) }
-  } by {
-    pacts_need_no_try(game, best, move)
-  }
-
+  proof pacts_need_no_try(game, best)
   best
 }
 
-// Whether the last move would bring a better result than a pass, or the same with more households.
-fn beats_a_pass(game: Game, move: Move) -> Bool {
-  claim game.after(move) returns _ and game.after(:pass) returns _
-  claim result == ends_better(game.after(move).board, game.after(:pass).board, game.leader())
-
-  (outcome(game, move), households_after(game, move))
-    > (outcome(game, :pass), households_after(game, :pass))
-}
-
-fn households_after(game: Game, move: Move) -> Int {
-  game.after(move).board.households(game.leader())
-}
-
-// Whether the move would leave its leader ahead (1), level (0) or behind (-1).
-fn outcome(game: Game, move: Move) -> Int {
+fn ending_after(game: Game, move: Move) -> Ending {
   claim game.after(move) returns _
-  claim (result > 0) == is_sole_winner(game.after(move).board, game.leader())
-  claim (result >= 0) == is_winner(game.after(move).board, game.leader())
+  claim (result.outcome > 0) == is_sole_winner(game.after(move).board, game.leader())
+  claim (result.outcome >= 0) == is_winner(game.after(move).board, game.leader())
+  claim result.households == game.after(move).board.households(game.leader())
 
   board = game.after(move).board
-  (board.households(game.leader()) - strongest_rival(board, game.leader())).sign()
+  households = board.households(game.leader())
+  Ending { outcome: (households - strongest_rival(board, game.leader())).sign(), households }
 }
 
-spec fn ends_as_well(game: Game, best: Move, move: Move) -> Bool {
+spec fn ends_better_than_a_pass(game: Game, move: Move) -> Bool {
+  if game.after(move) returns dealt and game.after(:pass) returns passed {
+    ends_better(dealt.board, passed.board, game.leader())
+  }
+}
+
+spec fn has_as_good_an_outcome(game: Game, best: Move, move: Move) -> Bool {
   if game.after(best) returns chosen and game.after(move) returns other {
-    ends_no_worse(chosen.board, other.board, game.leader())
+    is_outcome_no_worse(chosen.board, other.board, game.leader())
   }
 }
 
@@ -68,7 +86,8 @@ spec fn is_plain_move(game: Game, move: Move) -> Bool {
   is_allowed(game, move) and move is not :offer(Offer { has_pact: true, .. })
 }
 
-fn allowed_moves(game: Game) -> List<Move> {
+// A pass, and every offer that would be taken, at every sum up to the whole purse.
+fn plain_moves(game: Game) -> List<Move> {
   claim every move: Move { result.has(move) == is_plain_move(game, move) }
 
   var moves: List<Move> = [:pass]

@@ -9,6 +9,8 @@ fn game_with(roads: [(VillageId, VillageId, Trade)], large: [VillageId]) -> Game
   Game.new(land)
 }
 
+// Judging an ordinary move. The deals that the Squire rules out are in played/squire.tests.
+
 test "a leader passes over a cheap village for one that tips two more" {
   game = Game.new(valley_with([(2, 1, 6), (2, 3, 3), (2, 4, 4), (3, 4, 4), (2, 5, 5), (4, 5, 4)]))
   expect game.board.price(:player, 1, false) == 1
@@ -65,6 +67,8 @@ test "a leader who can afford no neighbor passes" {
   expect choose_move(Game.new(valley_with([(2, 16, 1)]))) == :pass
 }
 
+// Choosing a pact.
+
 // On the Abbess's second turn, she has bought village 13 with a market right, and it has tipped 12.
 // The other leaders have these roads to them.
 fn abbess_with(households: [Int; 2], roads: [(VillageId, VillageId, Trade)]) -> Game {
@@ -117,6 +121,8 @@ test "the Abbess signs against both rivals, but in the last season just the Squi
   }
 }
 
+// The game's last move.
+
 // The Squire's outcome, from 2 for a win to 0 for a loss, and then his households.
 fn squire_ending(game: Game, move: Move) -> (Int, Int) {
   over = game.after(move)
@@ -139,6 +145,8 @@ test "the Squire makes the last deal that he'd choose just if it ends better tha
   is_better = squire_ending(game, chosen) > squire_ending(game, :pass)
   expect choose_move(game) == if is_better { chosen } else { :pass }
 }
+
+// Whole games.
 
 test "a computer leader adds no pact to an offer, and is never refused" (seed: Int) {
   var game = Game.new(survey.new_valley(seed))

@@ -5,9 +5,11 @@ part of rivals
 // The coins that a leader would give for one more market right.
 const coins_per_right = 12
 
+// The deal with the best outlook for its cost, or a pass if none is worth making. Of equals, it's
+// the first.
 fn most_promising(game: Game) -> Move {
   claim is_allowed(game, result)
-  claim if result is :offer(offer) { not is_wasted(game, offer) }
+  claim if result is :offer(offer) { not is_ruled_out(game, offer) }
 
   leader = game.leader()
   seasons_to_come = season_count - 1 - game.board.seasons_past
@@ -18,7 +20,7 @@ fn most_promising(game: Game) -> Move {
     // What's kept in the purse matters less as the seasons run out.
     cost = offer.coins + if offer.has_right { coins_per_right } else { 0 }
     value = outlook(board, leader) - cost * seasons_to_come
-    if value > best_value and not is_wasted(game, offer) {
+    if value > best_value and not is_ruled_out(game, offer) {
       (best, best_value) = (:offer(offer), value)
     }
   }
@@ -26,14 +28,19 @@ fn most_promising(game: Game) -> Move {
   best
 }
 
-// The Squire's move ends the season, so he can see whether a deal would leave every village as a
-// pass would, or leave him fewer households. His last move is judged by how the game ends.
-fn is_wasted(game: Game, offer: Offer) -> Bool {
-  if not game.leader().ends_season() or game.board.is_last_season() { return false }
+// The Squire's move ends the season, so he alone can see what a deal comes to, and rules out two
+// kinds. In the last season, last_move.stet judges by how the game ends, since a deal that costs
+// him households may still win it.
+fn is_ruled_out(game: Game, offer: Offer) -> Bool {
+  leader = game.leader()
+  if not leader.ends_season() or game.board.is_last_season() { return false }
   dealt = game.after(:offer(offer)).board
   passed = game.after(:pass).board
-  dealt.clocks == passed.clocks
-    or dealt.households(game.leader()) < passed.households(game.leader())
+
+  // Gifts, rights and pacts count as well as times, as it's worth paying to end a rival's.
+  comes_to_nothing = dealt.clocks == passed.clocks
+  leaves_him_weaker = dealt.households(leader) < passed.households(leader)
+  comes_to_nothing or leaves_him_weaker
 }
 
 // The cheapest offers that each neighbor would take. In the last season there's nothing to save

@@ -1,7 +1,5 @@
 // Which time each village keeps, what that's worth to it, and how it changes its mind.
-import ./valley {
-  Road, Standard, Valley, VillageId, full_trade, has_rich_market, pride, village_count,
-}
+import ./valley { Road, Standard, Valley, VillageId, has_rich_market, pride, village_count }
 
 part proofs/markets, proofs/one_outcome, proofs/settling_ends
 

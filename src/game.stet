@@ -20,7 +20,7 @@ pub data Turn { leader: Leader, deal: Deal?, drift: List<Switch>? }
 
 // The board knows which season it is.
 pub type Game { pub readonly board: Board, whose_turn: Leader, has_ended: Bool }
-  // The game ends only with the last move of the last season.
+  // A game ends only in its last season, once the turn has come round to the player again.
   claim if @has_ended { @board.is_last_season() and @whose_turn == :player }
 
   // Whoever may still sign this season can pay for it, so no pact is refused for want of coins.

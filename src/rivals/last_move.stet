@@ -14,16 +14,17 @@ Ending is Ordered
 fn last_move(game: Game) -> Move {
   proved require game.is_last_turn()
 
-  with_best_outcome(game, promising_deal_or_pass(game))
+  first_choice = deal_or_pass(game, most_promising(game))
+  with_best_outcome(game, first_choice)
 }
 
 // A deal that gains its leader nothing could only hand the game from one rival to the other. So the
 // most promising one has to end better than a pass, if only by some households.
-fn promising_deal_or_pass(game: Game) -> Move {
-  claim is_allowed(game, result)
-  claim if result is :offer(_) { ends_better_than_a_pass(game, result) }
+fn deal_or_pass(game: Game, promising: Move) -> Move {
+  claim game.after(promising) returns _ and game.after(:pass) returns _
+  spec is_better = ends_better(game.after(promising).board, game.after(:pass).board, game.leader())
+  claim result == if is_better { promising } else { :pass }
 
-  promising = most_promising(game)
   if ending_after(game, promising) > ending_after(game, :pass) { promising } else { :pass }
 }
 
@@ -67,12 +68,6 @@ fn ending_after(game: Game, move: Move) -> Ending {
   board = game.after(move).board
   households = board.households(game.leader())
   Ending { outcome: (households - strongest_rival(board, game.leader())).sign(), households }
-}
-
-spec fn ends_better_than_a_pass(game: Game, move: Move) -> Bool {
-  if game.after(move) returns dealt and game.after(:pass) returns passed {
-    ends_better(dealt.board, passed.board, game.leader())
-  }
 }
 
 spec fn has_as_good_an_outcome(game: Game, best: Move, move: Move) -> Bool {
